@@ -1,0 +1,39 @@
+# Notes
+
+## Open questions
+SPEC.md leaves these open. Each has the answer that the program gives today.
+
+- **What if the floor is still wet after a cancel?** That sensor is excused until it reads dry, or
+  for `--recheck` at most, and then warns again. Other sensors aren't excused.
+- **What if the water is still running after a cancel?** It gets a whole new `--max-flow`.
+- **Does a warning end if the floor dries, or the water stops?** No. Only the owner ends one.
+- **What does a snooze do to a flow warning that has begun?** It withdraws it. If the water has run
+  too long when the snooze ends, a whole new countdown starts then. Snoozed time counts as running.
+- **What follows a confirmed shutoff?** It stays in force until the owner types `reset`. Any flow
+  before that makes it unconfirmed again, and the valve is told to close with no new warning.
+- **What if nothing flows, but the valve never accepted a request?** The water counts as off, and
+  the requests go on until one is accepted, since a drip can be too slow for the meter.
+- **Should a shutoff outlast a restart?** It doesn't. Nothing is saved, so after a restart a leak
+  has to be noticed again, and gets a new warning.
+- **Is a stop with an unconfirmed shutoff "clean"?** It's orderly and says so, but exits with 3.
+
+## What must always hold
+1. My water is never shut off without a full warning that I could have canceled.
+2. If I don't cancel a warning, the valve is told to close.
+3. A wet floor warns me at once, even during a snooze.
+4. Water that runs too long warns me, and a snooze only postpones that.
+5. I'm never told that the water is off until a fresh reading shows no flow, and until then the
+   controller keeps trying, whatever the valve says.
+6. A device that hangs, or a screen that nobody reads, never holds up the rest.
+7. When I stop the controller, it tells me truthfully whether a shutoff is unconfirmed.
+
+## Other rules
+- A reading is fresh if the meter was asked for it after the shutoff began.
+- Each sensor has a countdown of its own, and the first to run out starts the shutoff.
+- A cancel or a snooze that comes just as the countdown runs out is too late.
+- During a shutoff no warnings start, and `cancel` and `snooze` are refused. `reset` is refused
+  until the shutoff is confirmed.
+- A new snooze replaces the one before it, even if it's shorter.
+- Running water is timed from the first reading that shows it, until one that shows none. So if the
+  meter goes silent while water runs, the warning still comes. Otherwise silence starts no warning.
+- Changing the machine's date moves no countdown. Time that the machine spends asleep isn't counted.

@@ -1,0 +1,38 @@
+// One shutoff, from the first request to the valve until the owner resets it.
+
+pub type Shutoff {
+  pub readonly began: MonotonicTime,
+  pub readonly next_request: MonotonicTime,
+  // A fresh reading has shown no flow, and none since has shown any.
+  pub readonly is_confirmed: Bool = false,
+  // The valve has accepted a request. That only shows that it heard, and not that it closed.
+  pub readonly was_heard: Bool = false,
+}
+
+// Begins a shutoff, whose first request is due at once.
+pub fn Shutoff.new(now: MonotonicTime) -> Shutoff { Shutoff { began: now, next_request: now } }
+
+// Returns whether to ask the valve to close now, and if so schedules the next request.
+pub fn Shutoff.take_request(edit self, now: MonotonicTime, retry: Duration) -> Bool {
+  // A valve that hasn't heard is asked even when nothing flows, as the meter can miss a drip.
+  if (@is_confirmed and @was_heard) or now < @next_request { return false }
+  @next_request = now + retry
+  true
+}
+
+pub fn Shutoff.read_meter(
+  edit self,
+  is_flowing: Bool,
+  asked_at: MonotonicTime,
+  now: MonotonicTime,
+) {
+  if is_flowing {
+    if @is_confirmed { self = Shutoff(now) }
+  } else if asked_at > @began {
+    @is_confirmed = true
+  }
+}
+
+pub fn Shutoff.note_accepted(edit self, sent_at: MonotonicTime) {
+  if sent_at >= @began { @was_heard = true }
+}

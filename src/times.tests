@@ -1,0 +1,2 @@
+// Returns the time at which a test's story is this old.
+pub fn at(elapsed: Duration) -> MonotonicTime { MonotonicTime.distant_past() + 24h + elapsed }

@@ -1,0 +1,96 @@
+import ./times { at }
+
+const policy = Policy { warning: 1m, recheck: 15m, retry: 5s }
+
+const kitchen: Sensor = :floor(0)
+const cellar: Sensor = :floor(1)
+const kitchen_wet: Event = :floor_read(0, true)
+const kitchen_dry: Event = :floor_read(0, false)
+const cellar_wet: Event = :floor_read(1, true)
+
+fn home() -> Controller { Controller(policy, 2) }
+
+fn says(notices: List<Notice>) -> Outcome { Outcome { closes_valve: false, notices } }
+
+fn closes(notices: List<Notice>) -> Outcome { Outcome { closes_valve: true, notices } }
+
+fn Controller.meter(edit self, is_flowing: Bool, time: Duration) -> Outcome {
+  @step(:meter_read(is_flowing, at(time)), at(time))
+}
+
+// Its shutoff began at one minute.
+fn shutting_off() -> Controller {
+  var controller = home()
+  _ = controller.step(kitchen_wet, at(0s))
+  _ = controller.step(:tick, at(1m))
+  controller
+}
+
+// ## Wet floors
+
+test "a wet floor gets one full countdown, whether or not it dries" {
+  var controller = home()
+  expect controller.step(kitchen_wet, at(0s)) == says([:warning(kitchen)])
+  expect controller.step(each(kitchen_wet, kitchen_dry), at(1m - 1us)) == says([])
+  expect controller.step(:tick, at(1m)) == closes([:shutting_off(kitchen)])
+}
+
+test "a second wet floor has its own warning, and doesn't put off the first" {
+  var controller = home()
+  _ = controller.step(cellar_wet, at(0s))
+  expect controller.step(kitchen_wet, at(50s)) == says([:warning(kitchen)])
+  expect controller.step(:tick, at(1m)) == closes([:shutting_off(cellar)])
+}
+
+test "a cancel excuses the floors that warned, for a while, and no others" {
+  var controller = home()
+  _ = controller.step(kitchen_wet, at(0s))
+  expect controller.step(:cancel, at(10s)) == says([:canceled(kitchen)])
+  expect controller.step(cellar_wet, at(11s)) == says([:warning(cellar)])
+  expect controller.step(:cancel, at(12s)) == says([:canceled(cellar)])
+  expect controller.step(kitchen_wet, at(15m + 9s)) == says([])
+  expect controller.step(kitchen_wet, at(15m + 10s)) == says([:warning(kitchen)])
+}
+
+test "an excused floor that dries and gets wet again warns at once" {
+  var controller = home()
+  for event in [kitchen_wet, :cancel, kitchen_dry] { _ = controller.step(event, at(0s)) }
+  expect controller.step(kitchen_wet, at(1s)) == says([:warning(kitchen)])
+}
+
+test "a cancel can't be given in advance" {
+  var controller = home()
+  expect controller.step(:cancel, at(0s)) == says([:nothing_to_cancel])
+  expect controller.step(kitchen_wet, at(0s)) == says([:warning(kitchen)])
+}
+
+test "a cancel just as the countdown ends is too late" {
+  var controller = home()
+  _ = controller.step(kitchen_wet, at(0s))
+  expect controller.step(:cancel, at(1m)) == closes([:shutting_off(kitchen), :too_late])
+}
+
+// ## The shutoff
+
+test "the valve's word doesn't end the retries, and a fresh reading does" {
+  var controller = shutting_off()
+  expect controller.step(:valve_accepted(at(1m)), at(61s)) == says([])
+  expect controller.step(:meter_read(false, at(59s)), at(65s)) == closes([])
+  expect controller.meter(false, 66s) == says([:water_off])
+  expect controller.step(:tick, at(1h)) == says([])
+}
+
+test "flow after a confirmed shutoff closes the valve with no new warning" {
+  var controller = shutting_off()
+  _ = controller.meter(false, 61s)
+  expect controller.meter(true, 62s) == closes([:flowing_again])
+}
+
+test "only a confirmed shutoff can be reset, and then the floors are watched again" {
+  var controller = shutting_off()
+  expect controller.step(:reset, at(61s)) == says([:not_off_yet])
+  _ = controller.meter(false, 62s)
+  expect controller.step(:reset, at(63s)) == says([:was_reset])
+  expect controller.step(:reset, at(64s)) == says([:nothing_to_reset])
+  expect controller.step(kitchen_wet, at(65s)) == says([:warning(kitchen)])
+}

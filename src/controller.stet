@@ -1,15 +1,17 @@
 // The controller's rules. They take an event and the time, and reach nothing outside.
 import ./floors { FloorAlarm }
+import ./flow { FlowAlarm }
 import ./shutoff { Shutoff }
 
 pub data Policy {
-  warning: Duration,  // how long the owner has to cancel
-  recheck: Duration,  // how long a cancel excuses a floor that stays wet
-  retry: Duration,    // the time between requests to the valve
+  max_flow: Duration,  // how long water may run without a break
+  warning: Duration,   // how long the owner has to cancel
+  recheck: Duration,   // how long a cancel excuses a floor that stays wet
+  retry: Duration,     // the time between requests to the valve
 }
 
 // A floor is known by its position on the command line.
-pub type Sensor = floor(Size)
+pub type Sensor = meter | floor(Size)
 
 pub type Event =
   | tick  // Only time has passed.
@@ -17,6 +19,8 @@ pub type Event =
   | meter_read(is_flowing: Bool, asked_at: MonotonicTime)
   | valve_accepted(sent_at: MonotonicTime)
   | cancel
+  | snooze(Duration)
+  | resume
   | reset
 
 // What the owner should be told.
@@ -24,6 +28,10 @@ pub type Notice =
   | warning(Sensor)
   | canceled(Sensor)
   | nothing_to_cancel
+  | snoozed(Duration)
+  | warning_postponed
+  | snooze_ended
+  | not_snoozed
   | shutting_off(Sensor)
   | too_late
   | water_off
@@ -37,6 +45,7 @@ pub data Outcome { closes_valve: Bool, notices: List<Notice> }
 pub type Controller {
   pub readonly policy: Policy,
   pub readonly floors: List<FloorAlarm>,
+  pub readonly flow: FlowAlarm = FlowAlarm(),
   pub readonly shutoff: Shutoff? = none,
 }
 
@@ -57,6 +66,7 @@ pub fn Controller.step(edit self, event: Event, now: MonotonicTime) -> Outcome {
 
   if @shutoff is none {
     @guard(event, now, edit notices)
+    if @flow.check(now, @policy.max_flow, @policy.warning) { notices.push(:warning(:meter)) }
   } else {
     @follow_shutoff(event, now, edit notices)
   }
@@ -65,12 +75,14 @@ pub fn Controller.step(edit self, event: Event, now: MonotonicTime) -> Outcome {
 }
 
 fn Controller.overdue_warning(self, now: MonotonicTime) -> Sensor? {
+  if @flow.is_overdue(now) { return :meter }
   :floor(try @floors.find_where(alarm => alarm.is_overdue(now)))
 }
 
 fn Controller.begin_shutoff(edit self, now: MonotonicTime) {
   @shutoff = Shutoff(now)
   @floors = List.filled(@floors.size, FloorAlarm.calm)
+  @flow.clear()
 }
 
 // Handles an event while there's no shutoff.
@@ -79,9 +91,16 @@ fn Controller.guard(edit self, event: Event, now: MonotonicTime, edit notices: L
     :floor_read(floor, is_wet) => {
       if @floors[floor].read(is_wet, now, @policy.warning) { notices.push(:warning(:floor(floor))) }
     }
+    :meter_read(is_flowing, _) => @flow.read(is_flowing, now)
     :cancel => @cancel(now, edit notices)
+    :snooze(length) => {
+      notices.push(:snoozed(length))
+      if @flow.warning_ends is not none { notices.push(:warning_postponed) }
+      @flow.snooze(now + length)
+    }
+    :resume => @resume(now, edit notices)
     :reset => notices.push(:nothing_to_reset)
-    :tick | :meter_read(_, _) | :valve_accepted(_) => {}
+    :tick | :valve_accepted(_) => {}
   }
 }
 
@@ -91,11 +110,18 @@ fn Controller.cancel(edit self, now: MonotonicTime, edit notices: List<Notice>) 
   for (sensor, _) in warnings { notices.push(:canceled(sensor)) }
 
   @floors = @floors.map(alarm => alarm.canceled(now + @policy.recheck))
+  if @flow.warning_ends is not none { @flow.clear() }
+}
+
+fn Controller.resume(edit self, now: MonotonicTime, edit notices: List<Notice>) {
+  notices.push(if @flow.is_snoozed(now) { :snooze_ended } else { :not_snoozed })
+  @flow.end_snooze()
 }
 
 // Returns each warning that's counting down, with the time that it runs out.
 pub fn Controller.warnings(self) -> List<(Sensor, MonotonicTime)> {
   var warnings = List<(Sensor, MonotonicTime)>()
+  if @flow.warning_ends is some(ends) { warnings.push((:meter, ends)) }
   for floor, alarm in @floors {
     if alarm is :warning(ends) { warnings.push((:floor(floor), ends)) }
   }
@@ -119,7 +145,8 @@ fn Controller.follow_shutoff(
       }
     }
     :valve_accepted(sent_at) => current.note_accepted(sent_at)
-    :cancel => notices.push(:too_late)
+    :cancel | :snooze(_) => notices.push(:too_late)
+    :resume => @resume(now, edit notices)
     :reset if was_confirmed => {
       @shutoff = none
       notices.push(:was_reset)

@@ -1,6 +1,6 @@
 import ./times { at }
 
-const policy = Policy { warning: 1m, recheck: 15m, retry: 5s }
+const policy = Policy { max_flow: 30m, warning: 1m, recheck: 15m, retry: 5s }
 
 const kitchen: Sensor = :floor(0)
 const cellar: Sensor = :floor(1)
@@ -23,6 +23,14 @@ fn shutting_off() -> Controller {
   var controller = home()
   _ = controller.step(kitchen_wet, at(0s))
   _ = controller.step(:tick, at(1m))
+  controller
+}
+
+// Its water has run since the start, and its warning began at 31 minutes.
+fn running_too_long() -> Controller {
+  var controller = home()
+  _ = controller.meter(true, 0s)
+  _ = controller.meter(true, 31m)
   controller
 }
 
@@ -68,6 +76,79 @@ test "a cancel just as the countdown ends is too late" {
   var controller = home()
   _ = controller.step(kitchen_wet, at(0s))
   expect controller.step(:cancel, at(1m)) == closes([:shutting_off(kitchen), :too_late])
+}
+
+// ## Running water
+
+test "water may run for just as long as the owner allows" {
+  var controller = home()
+  _ = controller.meter(true, 0s)
+  expect controller.meter(true, 30m) == says([])
+  expect controller.meter(true, 30m + 1us) == says([:warning(:meter)])
+  expect controller.meter(each(true, false), 31m) == says([])
+  expect controller.step(:tick, at(31m + 1us)) == closes([:shutting_off(:meter)])
+}
+
+test "a break in the flow starts its time again" {
+  var controller = home()
+  _ = controller.meter(true, 0s)
+  _ = controller.meter(false, 29m)
+  _ = controller.meter(true, 30m)
+  expect controller.meter(true, 60m) == says([])
+}
+
+test "a meter that goes silent while water runs still leads to a warning" {
+  var controller = home()
+  _ = controller.meter(true, 0s)
+  expect controller.step(:tick, at(31m)) == says([:warning(:meter)])
+}
+
+test "canceling a flow warning gives the water a whole new allowance" {
+  var controller = running_too_long()
+  expect controller.step(:cancel, at(31m)) == says([:canceled(:meter)])
+  _ = controller.meter(true, 32m)
+  expect controller.meter(true, 62m) == says([])
+  expect controller.meter(true, 63m) == says([:warning(:meter)])
+}
+
+test "canceling a floor's warning gives the water no more time" {
+  var controller = home()
+  _ = controller.meter(true, 0s)
+  for event in [kitchen_wet, :cancel] { _ = controller.step(event, at(29m)) }
+  expect controller.meter(true, 31m) == says([:warning(:meter)])
+}
+
+// ## Snoozes
+
+test "a snooze postpones a flow warning until it ends" {
+  var controller = running_too_long()
+  expect controller.step(:snooze(2h), at(31m)) == says([:snoozed(2h), :warning_postponed])
+  expect controller.meter(true, 151m - 1us) == says([])
+  expect controller.step(:tick, at(151m)) == says([:warning(:meter)])
+  expect controller.step(:tick, at(152m)) == closes([:shutting_off(:meter)])
+}
+
+test "water that stops during a snooze raises no warning" {
+  var controller = running_too_long()
+  _ = controller.step(:snooze(2h), at(31m))
+  _ = controller.meter(false, 1h)
+  expect controller.step(:tick, at(3h)) == says([])
+}
+
+test "a snooze can be ended early" {
+  var controller = running_too_long()
+  _ = controller.step(:snooze(forever), at(31m))
+  expect controller.step(:resume, at(40m)) == says([:snooze_ended, :warning(:meter)])
+  expect controller.step(:resume, at(40m)) == says([:not_snoozed])
+}
+
+test "a snooze neither delays nor ends a wet floor's warning, nor stops a shutoff" {
+  var controller = home()
+  _ = controller.step(:snooze(2h), at(0s))
+  expect controller.step(kitchen_wet, at(0s)) == says([:warning(kitchen)])
+  expect controller.step(:snooze(2h), at(30s)) == says([:snoozed(2h)])
+  expect controller.step(:tick, at(1m)) == closes([:shutting_off(kitchen)])
+  expect controller.step(:snooze(2h), at(65s)) == closes([:too_late])
 }
 
 // ## The shutoff

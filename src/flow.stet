@@ -1,0 +1,49 @@
+// The alarm for water that runs too long.
+
+pub type FlowAlarm {
+  // When the first reading of the present stretch of flow arrived.
+  pub readonly running_since: MonotonicTime? = none,
+  pub readonly warning_ends: MonotonicTime? = none,
+  pub readonly snoozed_until: MonotonicTime? = none,
+}
+
+pub fn FlowAlarm.new() -> FlowAlarm { FlowAlarm {} }
+
+pub fn FlowAlarm.read(edit self, is_flowing: Bool, now: MonotonicTime) {
+  @running_since = if is_flowing { @running_since else now } else { none }
+}
+
+// Starts a warning if one is due, and returns whether it did.
+pub fn FlowAlarm.check(
+  edit self,
+  now: MonotonicTime,
+  max_flow: Duration,
+  countdown: Duration,
+) -> Bool {
+  since = @running_since else return false
+  if now - since <= max_flow or @is_snoozed(now) or @warning_ends is not none { return false }
+  @warning_ends = now + countdown
+  true
+}
+
+// Withdraws a warning but goes on timing the water, so that the alarm is only postponed.
+pub fn FlowAlarm.snooze(edit self, until: MonotonicTime) {
+  @snoozed_until = until
+  @warning_ends = none
+}
+
+pub fn FlowAlarm.end_snooze(edit self) { @snoozed_until = none }
+
+// Ends a warning, and times the water afresh from its next reading.
+pub fn FlowAlarm.clear(edit self) {
+  @running_since = none
+  @warning_ends = none
+}
+
+pub fn FlowAlarm.is_snoozed(self, now: MonotonicTime) -> Bool {
+  @snoozed_until is some(until) and now < until
+}
+
+pub fn FlowAlarm.is_overdue(self, now: MonotonicTime) -> Bool {
+  @warning_ends is some(ends) and now >= ends
+}

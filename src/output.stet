@@ -1,0 +1,68 @@
+// Lines for the owner. They wait here for a task of their own to print them, so that output which
+// nobody reads, such as a paused terminal or a full pipe, can't hold up a shutoff.
+import io
+import tasks
+
+// A reader that falls further behind than this loses the oldest lines.
+const max_waiting = 1000
+
+// How long the last lines get to be printed, once the work has ended.
+const last_lines_wait = 2s
+
+const changed = tasks.Notify.new()
+
+pub shared port Output = Backlog { add, take_all, close, is_closed }
+
+pub type Backlog { lines: Deque<Text> = Deque(), dropped: Int = 0, closed: Bool = false }
+
+pub fn Backlog.new() -> Backlog { Backlog {} }
+
+pub fn Backlog.add(edit self, take line: Text) {
+  if @lines.size >= max_waiting {
+    _ = @lines.pop_front()
+    @dropped += 1
+  }
+
+  @lines.push_back(line)
+  changed.wake_all()
+}
+
+pub fn Backlog.take_all(edit self) -> Text {
+  var text = if @dropped > 0 { "({@dropped.with_noun("line")} dropped, unread)\n" } else { "" }
+  @dropped = 0
+  while @lines.pop_front() is some(line) { text.add("{line}\n") }
+  text
+}
+
+pub fn Backlog.close(edit self) {
+  @closed = true
+  changed.wake_all()
+}
+
+pub fn Backlog.is_closed(self) -> Bool { @closed }
+
+// Never waits.
+pub fn say(message: Str) { Output.add("{Clock.now()} {message}") }
+
+// Runs `work`, and meanwhile prints what it says.
+pub fn print_during<R>(work: fn() -> R) -> R {
+  tasks.cancel_when(() => {
+    result = work()
+    Output.close()
+    _ = tasks.sleep(last_lines_wait)  // This ends as soon as they're printed.
+    result
+  }, print_until_closed)
+}
+
+fn print_until_closed() {
+  while changed.wait_for_item(next_text) is :ok(text) and not text.is_empty() {
+    // The house still has to be guarded when there's nobody to tell.
+    io.write_stdout(text) catch _ {}
+  }
+}
+
+// Returns none while there's nothing to print yet, and an empty text when there never will be.
+fn next_text() -> Text? {
+  text = Output.take_all()
+  if text.is_empty() and not Output.is_closed() { none } else { text }
+}

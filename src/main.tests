@@ -1,0 +1,157 @@
+// These tests run the real main against a fake house, on a simulated network and clock.
+import server/scenarios {
+  FakeResponse, HostProcess, PeerRequest, Peers, becomes_true, peer_address, run_command, set_peer,
+  start_command, wait,
+}
+
+with scenarios
+
+// ## The house
+
+shared type House {
+  tap_is_on: Bool = false,
+  wet_floors: Set<Text> = Set(),
+  valve_is_jammed: Bool = false,  // It then says that it closed, and doesn't.
+  valve_is_closed: Bool = false,
+  close_requests: Int = 0,
+}
+
+House is Peers {
+  fn respond(edit self, request: PeerRequest) -> FakeResponse {
+    match request.peer {
+      "meter" => {
+        rate = if @tap_is_on and not @valve_is_closed { 8 } else { 0 }
+        FakeResponse { body: "\{\"liters_per_minute\": {rate}}" }
+      }
+      "valve" => {
+        expect request.route == ["POST"] and request.text_at("state") == "closed"
+        @close_requests += 1
+        if not @valve_is_jammed { @valve_is_closed = true }
+        FakeResponse { body: `{"state": "closed"}` }
+      }
+      else => FakeResponse { body: "\{\"wet\": {@wet_floors.has(request.peer)}}" }
+    }
+  }
+}
+
+with Peers = House {}
+
+// Water may run for two minutes, and a warning lasts for 30 seconds.
+fn with_guard(story: fn(HostProcess)) {
+  devices = "--meter {peer_address("meter")} --valve {peer_address("valve")}"
+  floors = ["kitchen", "cellar"].map(name => "--floor {name} {peer_address(name)}").join(" ")
+  scenarios.run(main, autostart: false, () => {
+    guard = start_command("{devices} {floors} --max-flow 2m --warning 30s")
+    expect says(guard, "Watching the meter and 2 floor sensors.")
+    story(guard)
+  })
+}
+
+fn says(guard: HostProcess, text: Str, within: Duration = 3s) -> Bool {
+  becomes_true(within, () => guard.stdout().contains(text))
+}
+
+// Stops the program, and returns its exit code and its last line, without the time.
+fn stop(guard: HostProcess) -> (Int?, Text) {
+  guard.signal(:term)
+  code = guard.wait_for_exit(5s)
+  expect guard.stderr() == ""
+  last = guard.stdout().lines().last() else ""
+  (code, last.cut(' ').1 else "")
+}
+
+const quiet_stop = "Stopped. No shutoff is unconfirmed."
+const off_stop = "Stopped. No shutoff is unconfirmed: the water is off."
+
+const unconfirmed_stop =
+  "Stopped. A shutoff is STILL UNCONFIRMED: water may be running. Close the main by hand."
+
+fn burst_pipe() {
+  Peers.tap_is_on = true
+  Peers.wet_floors.add("cellar")
+}
+
+// ## Shutting off
+
+test "a burst pipe gets a warning, and then the water is shut off" {
+  with_guard(guard => {
+    burst_pipe()
+    expect says(
+      guard,
+      "WARNING: wet floor at cellar. Shutting off in 30s unless you type `cancel`.",
+    )
+    wait(29s)
+    expect Peers.close_requests == 0
+    expect says(guard, "WATER OFF", within: 4s)
+    wait(1m)
+    expect Peers.close_requests == 1 and stop(guard) == (0, off_stop)
+  })
+}
+
+test "a valve that only says that it closed is asked until the flow stops" {
+  with_guard(guard => {
+    Peers.valve_is_jammed = true
+    Peers.tap_is_on = true
+    expect says(guard, "SHUTTING OFF: water ran for over 2m", within: 153s)
+    wait(1m)
+    expect Peers.close_requests >= 12 and not guard.stdout().contains("WATER OFF")
+    Peers.valve_is_jammed = false
+    expect says(guard, "WATER OFF", within: 8s)
+  })
+}
+
+test "a silent meter can't confirm a shutoff, and the stop says so" {
+  with_guard(guard => {
+    wait(5s)  // The last reading shows no flow.
+    set_peer("meter", :stall)
+    burst_pipe()
+    wait(1m)
+    expect Peers.valve_is_closed and Peers.close_requests >= 5
+    expect stop(guard) == (3, unconfirmed_stop)
+  })
+}
+
+test "a valve that was out of reach is asked again, even though nothing flows" {
+  with_guard(guard => {
+    set_peer("valve", :down)
+    Peers.wet_floors.add("kitchen")
+    expect says(guard, "Asked the valve to close, but it can't be reached.", within: 35s)
+    expect says(guard, "WATER OFF")
+    set_peer("valve", :ok)
+    expect becomes_true(6s, () => Peers.valve_is_closed)
+  })
+}
+
+// ## Starting and stopping
+
+test "each signal stops it cleanly, even while a device hangs" {
+  with_guard(guard => {
+    set_peer("kitchen", :stall)
+    wait(3s)
+    guard.signal(each(:int, :term, :hup))
+    expect guard.wait_for_exit(1s) == 0 and guard.stdout().ends_with("{quiet_stop}\n")
+  })
+}
+
+test "a stop during a warning says that the water was left on" {
+  with_guard(guard => {
+    burst_pipe()
+    expect says(guard, "WARNING")
+    (code, last) = stop(guard)
+    expect code == 0 and last.ends_with("the water was left on.") and Peers.close_requests == 0
+  })
+}
+
+test "a wrong command line is refused" {
+  scenarios.run(main, autostart: false, () => {
+    (arguments, message) = each(
+      ("--meter http://m", "--valve"),
+      ("--meter m --valve http://v", "--meter needs an address"),
+      ("--meter http://m --valve http://v --floor a b", "--floor needs an address"),
+      ("--meter http://m --valve http://v --warning 0s", "has to be longer than 0s"),
+      ("--meter http://m --valve http://v --floor a http://a --floor a http://b", "the same name"),
+    )
+    run = run_command(arguments)
+    expect run.exit_code == 2 and run.stderr.contains(message)
+  })
+}

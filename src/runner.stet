@@ -1,0 +1,106 @@
+// The tasks. One owns the Controller and waits only for its inbox. Each sensor and each request to
+// the valve has another, so that none of them can delay the rest.
+import queue
+import sockets
+import tasks
+import ./controller { Controller, Event, Policy, Sensor }
+import ./devices { Device }
+import ./output { say }
+import ./wording { Wording }
+
+// The longest that the controller goes without looking at its countdowns.
+const tick = 250ms
+
+pub data Floor { name: Text, device: Device }
+
+pub data Home { meter: Device, valve: Device, floors: List<Floor>, poll: Duration, policy: Policy }
+
+type Input = event(Event) | stop
+
+shared port Inbox = queue.Queue<Input> { handle }
+
+fn inbox(take request: queue.Request<Input>) -> queue.Response<Input> { Inbox.handle(request) }
+
+// Guards the home until a signal arrives, and returns the state that it was left in.
+pub fn run(home: Home, signals: sockets.SignalQueue) -> Controller {
+  with Inbox = queue.Queue<Input>.new(64) {
+    // Requests that are on their way at a stop get to finish, within their time limit.
+    queue.Queue<MonotonicTime>.new(1).with_handle(requests => {
+      (state, _) = tasks.all(
+        () => {
+          last = tasks.cancel_when(
+            () => control(home, now => { _ = queue.put(requests, now) }),
+            () => listen(home, signals),
+          )
+          queue.close(requests)
+          queue.close(inbox)
+          last
+        },
+        () => tasks.workers(
+          max_tasks: tasks.unlimited,
+          () => queue.pop(requests),
+          sent_at => ask_valve(home.valve, sent_at),
+        ),
+      )
+      state
+    })
+  }
+}
+
+fn control(home: Home, close_valve: fn(MonotonicTime)) -> Controller {
+  words = Wording { policy: home.policy, floor_names: home.floors.map(floor => floor.name) }
+  var state = Controller(home.policy, home.floors.size)
+  say("Watching the meter and {home.floors.size.with_noun("floor sensor")}.")
+
+  loop {
+    input = next_input()
+    now = Clock.monotonic()
+    outcome = state.step(if input is :event(event) { event } else { :tick }, now)
+    for notice in outcome.notices { say(words.notice(notice)) }
+    if outcome.closes_valve { close_valve(now) }
+    if input is :stop { return state }
+  }
+}
+
+fn next_input() -> Input {
+  match tasks.limit_waits(tick, () => queue.pop(inbox)) {
+    :ok(input) => input
+    :not_yet if not tasks.is_canceled() => :event(:tick)
+    :not_yet | :done => :stop
+  }
+}
+
+// The inbox only refuses an input once the controller has stopped.
+fn post(take input: Input) { _ = queue.put(inbox, input) }
+
+fn listen(home: Home, signals: sockets.SignalQueue) {
+  _ = tasks.all(
+    () => poll(home, :meter),
+    () => tasks.each_index(home.floors.size, floor => poll(home, :floor(floor))),
+    () => if signals.next() is not none { post(:stop) },
+  )
+}
+
+fn poll(home: Home, sensor: Sensor) {
+  loop {
+    asked_at = Clock.monotonic()
+    post(:event(read(home, sensor, asked_at))) catch _ {}
+    if tasks.sleep(asked_at + home.poll - Clock.monotonic()) is not :woke { return }
+  }
+}
+
+fn read(home: Home, sensor: Sensor, asked_at: MonotonicTime) -> Event {
+  match sensor {
+    :meter => :meter_read(home.meter.is_flowing(), asked_at)
+    :floor(floor) => :floor_read(floor, home.floors[floor].device.is_wet())
+  }
+}
+
+fn ask_valve(valve: Device, sent_at: MonotonicTime) {
+  valve.close() catch fault {
+    return say("Asked the valve to close, but {fault.describe()}.")
+  }
+
+  say("Asked the valve to close, and it accepted.")
+  post(:event(:valve_accepted(sent_at)))
+}

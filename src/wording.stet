@@ -1,0 +1,55 @@
+// What the owner is told, in words.
+import time
+import ./controller { Controller, Notice, Policy, Sensor }
+
+pub data Wording { policy: Policy, floor_names: List<Text> }
+
+pub fn Wording.notice(self, notice: Notice) -> Text {
+  match notice {
+    :warning(sensor) => {
+      action = if sensor is :meter { "`cancel` or `snooze 2h`" } else { "`cancel`" }
+      "WARNING: {@cause(sensor)}. Shutting off in {length(@policy.warning)} unless you type {action}."
+    }
+    :canceled(:meter) => "Canceled: the water may run for another {length(@policy.max_flow)}."
+    :canceled(:floor(floor)) => "Canceled: {@floor_names[floor]} will warn again if it's still wet in {length(@policy.recheck)}."
+    :nothing_to_cancel => "There's no warning to cancel."
+    :snoozed(span) => "Flow alarms are snoozed for {length(span)}. A wet floor still warns."
+    :warning_postponed => "The flow warning is postponed until the snooze ends."
+    :snooze_ended => "The snooze is ended."
+    :not_snoozed => "There's no snooze to end."
+    :shutting_off(sensor) => "SHUTTING OFF: {@cause(sensor)}, and nobody canceled."
+    :too_late => "Too late: the shutoff has begun. Once the water is off, you can type `reset`."
+    :water_off =>
+      "WATER OFF: a fresh reading shows no flow. Type `reset` before you open the valve."
+    :flowing_again => "SHUTTING OFF AGAIN: water is flowing, so the shutoff is unconfirmed."
+    :was_reset => "Reset: watching for leaks again. You can open the valve."
+    :nothing_to_reset => "There's no shutoff to reset."
+    :not_off_yet => "Can't reset: the shutoff is still unconfirmed."
+  }
+}
+
+fn Wording.cause(self, sensor: Sensor) -> Text {
+  match sensor {
+    :meter => "water ran for over {length(@policy.max_flow)}"
+    :floor(floor) => "wet floor at {@floor_names[floor]}"
+  }
+}
+
+// The last line that's printed.
+pub fn farewell(state: Controller) -> Str {
+  match state.shutoff {
+    some(shutoff) if not shutoff.is_confirmed =>
+      "Stopped. A shutoff is STILL UNCONFIRMED: water may be running. Close the main by hand."
+    some(shutoff) if not shutoff.was_heard =>
+      "Stopped. No shutoff is unconfirmed: the flow stopped, but the valve may still be open."
+    some(_) => "Stopped. No shutoff is unconfirmed: the water is off."
+    none if not state.warnings().is_empty() =>
+      "Stopped. No shutoff is unconfirmed, but a WARNING was running, and the water was left on."
+    none => "Stopped. No shutoff is unconfirmed."
+  }
+}
+
+// Writes 30m, and not 30m0s.
+pub fn length(span: Duration) -> Text {
+  time.format_duration(span).replace("m0s", "m").replace("h0m", "h")
+}

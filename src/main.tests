@@ -122,6 +122,65 @@ test "a valve that was out of reach is asked again, even though nothing flows" {
   })
 }
 
+// ## The owner
+
+test "a canceled warning leaves the water on" {
+  with_guard(guard => {
+    Peers.wet_floors.add("kitchen")
+    expect says(guard, "WARNING")
+    guard.type_text("cancel\n")
+    expect says(guard, "Canceled: kitchen will warn again if it's still wet in 15m.")
+    wait(2m)
+    expect Peers.close_requests == 0 and stop(guard) == (0, quiet_stop)
+  })
+}
+
+test "a pool can be filled during a snooze, but not for longer" {
+  with_guard(guard => {
+    guard.type_text("snooze 4m\n")
+    Peers.tap_is_on = true
+    wait(239s)
+    expect not guard.stdout().contains("WARNING")
+    expect says(guard, "WARNING: water ran for over 2m.")
+    expect says(guard, "WATER OFF", within: 34s)
+  })
+}
+
+test "a wet floor shuts off the water during a snooze, and a reset starts the watch again" {
+  with_guard(guard => {
+    guard.type_text("snooze 2h\n")
+    expect says(guard, "snoozed for 2h")
+    burst_pipe()
+    expect says(guard, "WARNING") and says(guard, "WATER OFF", within: 34s)
+
+    Peers.wet_floors.clear()
+    guard.type_text("reset\n")
+    expect says(guard, "Reset")
+    Peers.valve_is_closed = false
+    wait(1m)
+    expect Peers.close_requests == 1 and stop(guard) == (0, quiet_stop)
+  })
+}
+
+test "neither a slip nor the end of input stops a shutoff" {
+  with_guard(guard => {
+    burst_pipe()
+    expect says(guard, "WARNING")
+    guard.type_bytes(concat(["cancle\n\n", [0xff], "\n"]))
+    guard.close_input()
+    expect says(guard, "Input has ended.") and guard.stdout().count("You can type `cancel`") == 3
+    expect says(guard, "WATER OFF", within: 34s)
+  })
+}
+
+test "the water is shut off even if nobody is reading the output" {
+  with_guard(guard => {
+    guard.close_output()
+    burst_pipe()
+    expect becomes_true(33s, () => Peers.valve_is_closed) and guard.exit_code() is none
+  })
+}
+
 // ## Starting and stopping
 
 test "each signal stops it cleanly, even while a device hangs" {

@@ -1,8 +1,10 @@
 // The tasks. One owns the Controller and waits only for its inbox. Each sensor and each request to
 // the valve has another, so that none of them can delay the rest.
+import io
 import queue
 import sockets
 import tasks
+import ./commands
 import ./controller { Controller, Event, Policy, Sensor }
 import ./devices { Device }
 import ./output { say }
@@ -24,7 +26,6 @@ fn inbox(take request: queue.Request<Input>) -> queue.Response<Input> { Inbox.ha
 // Guards the home until a signal arrives, and returns the state that it was left in.
 pub fn run(home: Home, signals: sockets.SignalQueue) -> Controller {
   with Inbox = queue.Queue<Input>.new(64) {
-    // Requests that are on their way at a stop get to finish, within their time limit.
     queue.Queue<MonotonicTime>.new(1).with_handle(requests => {
       (state, _) = tasks.all(
         () => {
@@ -32,6 +33,8 @@ pub fn run(home: Home, signals: sockets.SignalQueue) -> Controller {
             () => control(home, now => { _ = queue.put(requests, now) }),
             () => listen(home, signals),
           )
+
+          // A request to the valve isn't canceled by a stop, and keeps its own time limit.
           queue.close(requests)
           queue.close(inbox)
           last
@@ -51,6 +54,7 @@ fn control(home: Home, close_valve: fn(MonotonicTime)) -> Controller {
   words = Wording { policy: home.policy, floor_names: home.floors.map(floor => floor.name) }
   var state = Controller(home.policy, home.floors.size)
   say("Watching the meter and {home.floors.size.with_noun("floor sensor")}.")
+  say(commands.help)
 
   loop {
     input = next_input()
@@ -77,8 +81,27 @@ fn listen(home: Home, signals: sockets.SignalQueue) {
   _ = tasks.all(
     () => poll(home, :meter),
     () => tasks.each_index(home.floors.size, floor => poll(home, :floor(floor))),
+    hear_owner,
     () => if signals.next() is not none { post(:stop) },
   )
+}
+
+fn hear_owner() {
+  io.each_stdin_line(line => obey(line.utf8_lossy())) catch e {
+    if not tasks.is_canceled() { say("Commands can't be read: {e.unquoted()}.") }
+  }
+
+  if not tasks.is_canceled() {
+    say("Input has ended. Still watching, but nothing can be canceled.")
+  }
+}
+
+fn obey(line: Str) {
+  if line.is_blank() { return }
+  match commands.parse(line) {
+    :tell(event) => post(:event(event))
+    :help => say(commands.help)
+  }
 }
 
 fn poll(home: Home, sensor: Sensor) {

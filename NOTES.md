@@ -36,4 +36,5 @@ SPEC.md leaves these open. Each has the answer that the program gives today.
 - A new snooze replaces the one before it, even if it's shorter.
 - Running water is timed from the first reading that shows it, until one that shows none. So if the
   meter goes silent while water runs, the warning still comes. Otherwise silence starts no warning.
+- A sensor is silent after three missed readings in a row. A late, failed or garbled answer is a miss.
 - Changing the machine's date moves no countdown. Time that the machine spends asleep isn't counted.

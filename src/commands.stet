@@ -2,9 +2,9 @@
 import time
 import ./controller { Event }
 
-pub type Command = tell(Event) | help
+pub type Command = tell(Event) | status | help
 
-pub const help = "You can type `cancel`, `snooze 2h` (or 90m, …), `resume` or `reset`."
+pub const help = "You can type `cancel`, `snooze 2h` (or 90m, …), `resume`, `reset` or `status`."
 
 // Anything that isn't exactly a command gets the help, so that a slip can't cancel a warning.
 pub fn parse(line: Str) -> Command {
@@ -15,6 +15,7 @@ pub fn parse(line: Str) -> Command {
       :tell(:snooze(length))
     ("resume", none) => :tell(:resume)
     ("reset", none) => :tell(:reset)
+    ("status", none) => :status
     else => :help
   }
 }

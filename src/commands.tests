@@ -2,5 +2,6 @@ expect parse(each("cancel", " Cancel \r")) == :tell(:cancel)
 expect parse(each("snooze 90m", "SNOOZE  1h30m", "snooze 90 minutes")) == :tell(:snooze(90m))
 expect parse("resume") == :tell(:resume)
 expect parse("reset") == :tell(:reset)
+expect parse("status") == :status
 expect parse(each("c", "cancel that", "don't cancel", "help")) == :help
 expect parse(each("snooze", "snooze 5", "snooze 0s", "snooze -1h", "snooze 99999999y")) == :help

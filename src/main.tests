@@ -181,6 +181,32 @@ test "the water is shut off even if nobody is reading the output" {
   })
 }
 
+// ## Silent sensors
+
+test "a silent sensor is reported once, shuts nothing off, and is reported when it's back" {
+  with_guard(guard => {
+    set_peer("kitchen", each(:stall, :down, :drop, :status(500), :slow(3s)))
+    expect says(guard, "SILENT: the kitchen sensor gives no readings", within: 9s)
+    wait(1m)
+    expect guard.stdout().count("SILENT") == 1 and Peers.close_requests == 0
+    guard.type_text("status\n")
+    expect says(guard, "Status: watching; the kitchen sensor is SILENT.")
+
+    set_peer("kitchen", :ok)
+    expect says(guard, "Readings from the kitchen sensor are back.", within: 5s)
+  })
+}
+
+test "devices that hang delay neither a warning nor the retries" {
+  with_guard(guard => {
+    for name in ["meter", "kitchen", "valve"] { set_peer(name, :stall) }
+    burst_pipe()
+    expect says(guard, "WARNING", within: 2.2s) and says(guard, "SHUTTING OFF", within: 30.5s)
+    wait(30s)
+    expect guard.stdout().count("Asked the valve to close, but it took too long.") == 6
+  })
+}
+
 // ## Starting and stopping
 
 test "each signal stops it cleanly, even while a device hangs" {

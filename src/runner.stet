@@ -6,8 +6,9 @@ import sockets
 import tasks
 import ./commands
 import ./controller { Controller, Event, Policy, Sensor }
-import ./devices { Device }
+import ./devices { Device, Fault }
 import ./output { say }
+import ./silence { Silence }
 import ./wording { Wording }
 
 // The longest that the controller goes without looking at its countdowns.
@@ -17,7 +18,12 @@ pub data Floor { name: Text, device: Device }
 
 pub data Home { meter: Device, valve: Device, floors: List<Floor>, poll: Duration, policy: Policy }
 
-type Input = event(Event) | stop
+type Input = event(Event) | answered(Sensor, Event) | missed(Sensor, Fault) | status | stop
+
+table Input.as_event(self) -> Event {
+  :event(event) or :answered(_, event) => event
+  :missed(_, _) or :status or :stop    => :tick
+}
 
 shared port Inbox = queue.Queue<Input> { handle }
 
@@ -52,16 +58,24 @@ pub fn run(home: Home, signals: sockets.SignalQueue) -> Controller {
 
 fn control(home: Home, close_valve: fn(MonotonicTime)) -> Controller {
   words = Wording { policy: home.policy, floor_names: home.floors.map(floor => floor.name) }
-  var state = Controller(home.policy, home.floors.size)
+  var state = Controller(home.policy, home.floors.size), silence = Silence()
   say("Watching the meter and {home.floors.size.with_noun("floor sensor")}.")
   say(commands.help)
 
   loop {
     input = next_input()
     now = Clock.monotonic()
-    outcome = state.step(if input is :event(event) { event } else { :tick }, now)
+    match input {
+      :answered(sensor, _) => if silence.note_answer(sensor) { say(words.answering_again(sensor)) }
+      :missed(sensor, fault) => if silence.note_miss(sensor) { say(words.silent(sensor, fault)) }
+      :event(_) | :status | :stop => {}
+    }
+
+    outcome = state.step(input.as_event(), now)
     for notice in outcome.notices { say(words.notice(notice)) }
     if outcome.closes_valve { close_valve(now) }
+
+    if input is :status { say(words.status(state, silence.sensors(), now)) }
     if input is :stop { return state }
   }
 }
@@ -100,6 +114,7 @@ fn obey(line: Str) {
   if line.is_blank() { return }
   match commands.parse(line) {
     :tell(event) => post(:event(event))
+    :status => post(:status)
     :help => say(commands.help)
   }
 }
@@ -107,7 +122,10 @@ fn obey(line: Str) {
 fn poll(home: Home, sensor: Sensor) {
   loop {
     asked_at = Clock.monotonic()
-    post(:event(read(home, sensor, asked_at))) catch _ {}
+    post(Input.answered(sensor, read(home, sensor, asked_at)) catch fault {
+      :missed(sensor, fault)
+    })
+
     if tasks.sleep(asked_at + home.poll - Clock.monotonic()) is not :woke { return }
   }
 }

@@ -1,6 +1,7 @@
 // What the owner is told, in words.
 import time
 import ./controller { Controller, Notice, Policy, Sensor }
+import ./devices { Fault }
 
 pub data Wording { policy: Policy, floor_names: List<Text> }
 
@@ -33,6 +34,55 @@ fn Wording.cause(self, sensor: Sensor) -> Text {
     :meter => "water ran for over {length(@policy.max_flow)}"
     :floor(floor) => "wet floor at {@floor_names[floor]}"
   }
+}
+
+pub fn Wording.silent(self, sensor: Sensor, fault: Fault) -> Text {
+  risk = if sensor is :meter {
+    "No shutoff can be confirmed"
+  } else {
+    "A leak there would be missed"
+  }
+
+  "SILENT: {@name(sensor)} gives no readings ({fault.describe()}). {risk}."
+}
+
+pub fn Wording.answering_again(self, sensor: Sensor) -> Text {
+  "Readings from {@name(sensor)} are back."
+}
+
+fn Wording.name(self, sensor: Sensor) -> Text {
+  match sensor {
+    :meter => "the meter"
+    :floor(floor) => "the {@floor_names[floor]} sensor"
+  }
+}
+
+pub fn Wording.status(self, state: Controller, silent: [Sensor], now: MonotonicTime) -> Text {
+  var parts: List<Text> = [
+    match state.shutoff {
+      none => "watching"
+      some(shutoff) => if shutoff.is_confirmed { "the water is off" } else { "shutoff UNCONFIRMED" }
+    },
+  ]
+
+  for (sensor, ends) in state.warnings() {
+    parts.push("WARNING: {@cause(sensor)}, {time_left(ends, now)} left")
+  }
+
+  if state.flow.running_since is some(since) {
+    parts.push("water running for {length((now - since).round_down(1s))}")
+  }
+
+  if state.flow.snoozed_until is some(until) and now < until {
+    parts.push("flow alarms snoozed for {time_left(until, now)}")
+  }
+
+  for sensor in silent { parts.push("{@name(sensor)} is SILENT") }
+  "Status: {parts.join("; ")}."
+}
+
+fn time_left(until: MonotonicTime, now: MonotonicTime) -> Text {
+  length((until - now).round_down(1s))
 }
 
 // The last line that's printed.

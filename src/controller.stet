@@ -1,6 +1,7 @@
 // The controller's rules. They take an event and the time, and reach nothing outside.
 import ./floors { FloorAlarm }
 import ./flow { FlowAlarm }
+import ./promises
 import ./shutoff { Shutoff }
 
 pub data Policy {
@@ -48,14 +49,51 @@ pub type Controller {
   pub readonly flow: FlowAlarm = FlowAlarm(),
   pub readonly shutoff: Shutoff? = none,
 }
+  // No countdown is left over to run out just after a reset.
+  claim if @shutoff is not none {
+    @flow.warning_ends is none
+      and @flow.running_since is none
+      and every alarm in @floors { alarm is :calm }
+  }
 
 pub fn Controller.new(policy: Policy, floor_count: Size) -> Controller {
+  claim result.policy == policy and result.floors.size == floor_count and result.shutoff is none
+  claim result.flow.warning_ends is none and result.flow.running_since is none
+  claim result.flow.snoozed_until is none and every alarm in result.floors { alarm is :calm }
+
   Controller { policy, floors: List.filled(floor_count, FloorAlarm.calm) }
 }
 
 // This is the only way that a Controller changes.
 pub fn Controller.step(edit self, event: Event, now: MonotonicTime) -> Outcome {
   require if event is :floor_read(floor, _) { floor < @floors.size }
+
+  claim @policy == old @policy and @floors.size == (old @floors).size
+
+  // The valve is told to close when a warning runs out, and never before.
+  claim if old @shutoff is none {
+    result.closes_valve == promises.has_run_out(old self, now)
+      and (@shutoff is not none) == result.closes_valve
+  }
+
+  // A warning is announced, lasts its full time, and only the owner can end it.
+  claim every floor in 0..@floors.size {
+    promises.floor_warning_is_fair(old self, self, floor, event, now, result)
+  }
+
+  claim promises.flow_warning_is_fair(old self, self, event, now, result)
+
+  // A wet floor warns at once, and so does water that has run too long, once any snooze is over.
+  claim every floor in 0..@floors.size {
+    promises.wet_floor_warns(old self, self, floor, event, now)
+  }
+
+  claim promises.flow_is_timed(old self, self, event, now)
+  claim promises.long_flow_warns(old self, self, event, now)
+
+  // Only a fresh reading shows that the water is off, and until then the requests go on.
+  claim promises.off_needs_fresh_reading(old self, self, event, now, result)
+  claim promises.keeps_trying(old self, self, event, now, result)
 
   // Countdowns come before the event, so that a late cancel can't win by arriving ahead of a tick.
   var notices = List<Notice>()
@@ -87,6 +125,8 @@ fn Controller.begin_shutoff(edit self, now: MonotonicTime) {
 
 // Handles an event while there's no shutoff.
 fn Controller.guard(edit self, event: Event, now: MonotonicTime, edit notices: List<Notice>) {
+  proved require @shutoff is none
+
   match event {
     :floor_read(floor, is_wet) => {
       if @floors[floor].read(is_wet, now, @policy.warning) { notices.push(:warning(:floor(floor))) }

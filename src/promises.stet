@@ -1,0 +1,161 @@
+// What Controller.step is proved to do, from the state `was` to the state `next`. These read the
+// states' fields and call none of the controller's code, so that one slip can't change both.
+import ./controller { Controller, Event, Outcome }
+
+pub spec fn has_run_out(state: Controller, now: MonotonicTime) -> Bool {
+  (state.flow.warning_ends is some(flow_ends) and flow_ends <= now)
+    or any alarm in state.floors { alarm is :warning(ends) and ends <= now }
+}
+
+spec fn is_guarding(was: Controller, next: Controller) -> Bool {
+  was.shutoff is none and next.shutoff is none
+}
+
+pub spec fn floor_warning_is_fair(
+  was: Controller,
+  next: Controller,
+  floor: Int,
+  event: Event,
+  now: MonotonicTime,
+  outcome: Outcome,
+) -> Bool {
+  if was.floors[floor] is :warning(_) {
+    if event is :cancel or next.shutoff is not none {
+      next.floors[floor] is not :warning(_)
+    } else {
+      next.floors[floor] == was.floors[floor]
+    }
+  } else if next.floors[floor] is :warning(ends) {
+    event is :floor_read(wet, true)
+      and wet == floor
+      and ends == now + was.policy.warning
+      and outcome.notices.has(:warning(:floor(wet)))
+  } else {
+    true
+  }
+}
+
+pub spec fn flow_warning_is_fair(
+  was: Controller,
+  next: Controller,
+  event: Event,
+  now: MonotonicTime,
+  outcome: Outcome,
+) -> Bool {
+  is_ended = event is :cancel | :snooze(_) or next.shutoff is not none
+  if was.flow.warning_ends is not none and not is_ended {
+    return next.flow.warning_ends == was.flow.warning_ends
+  }
+
+  ends = next.flow.warning_ends else return true
+  is_flow_due(next, now)
+    and ends == now + was.policy.warning
+    and outcome.notices.has(:warning(:meter))
+}
+
+// A snooze has no part in this. The only excuse is a cancel of this floor's own warning, which
+// lasts for a limited time, and not past a dry reading.
+pub spec fn wet_floor_warns(
+  was: Controller,
+  next: Controller,
+  floor: Int,
+  event: Event,
+  now: MonotonicTime,
+) -> Bool {
+  is_wet = event is :floor_read(wet, true) and wet == floor
+  is_dry = event is :floor_read(dry, false) and dry == floor
+  match next.floors[floor] {
+    :warning(_) => true
+    :calm => not (is_wet and is_guarding(was, next))
+    :excused(until) => if was.floors[floor] is :warning(_) {
+      event is :cancel and until == now + was.policy.recheck
+    } else {
+      was.floors[floor] == next.floors[floor] and not is_dry and (not is_wet or now < until)
+    }
+  }
+}
+
+// Only a reading of no flow, a cancel of the flow's own warning or a shutoff stops the clock.
+pub spec fn flow_is_timed(
+  was: Controller,
+  next: Controller,
+  event: Event,
+  now: MonotonicTime,
+) -> Bool {
+  if not is_guarding(was, next) { return next.flow.running_since is none }
+  match event {
+    :meter_read(true, _) => next.flow.running_since == (was.flow.running_since else now)
+    :meter_read(false, _) => next.flow.running_since is none
+    :cancel if was.flow.warning_ends is not none => next.flow.running_since is none
+    else => next.flow.running_since == was.flow.running_since
+  }
+}
+
+spec fn is_flow_due(state: Controller, now: MonotonicTime) -> Bool {
+  state.flow.running_since is some(since)
+    and now - since > state.policy.max_flow
+    and not (state.flow.snoozed_until is some(until) and now < until)
+}
+
+pub spec fn long_flow_warns(
+  was: Controller,
+  next: Controller,
+  event: Event,
+  now: MonotonicTime,
+) -> Bool {
+  snooze_is_the_owners = match event {
+    :snooze(length) if is_guarding(was, next) => next.flow.snoozed_until == now + length
+    :resume => next.flow.snoozed_until is none
+    else => next.flow.snoozed_until == was.flow.snoozed_until
+  }
+
+  snooze_is_the_owners and (next.flow.warning_ends is not none or not is_flow_due(next, now))
+}
+
+spec fn is_off(state: Controller) -> Bool {
+  state.shutoff is some(shutoff) and shutoff.is_confirmed
+}
+
+pub spec fn off_needs_fresh_reading(
+  was: Controller,
+  next: Controller,
+  event: Event,
+  now: MonotonicTime,
+  outcome: Outcome,
+) -> Bool {
+  shutoff = next.shutoff else return not outcome.notices.has(:water_off)
+  began = if was.shutoff is some(earlier) and not (is_off(was) and not is_off(next)) {
+    earlier.began
+  } else {
+    now
+  }
+
+  should_be_off = match event {
+    :meter_read(is_flowing, asked_at) => not is_flowing and (is_off(was) or asked_at > began)
+    else => is_off(was)
+  }
+
+  shutoff.began == began
+    and is_off(next) == should_be_off
+    and outcome.notices.has(:water_off) == (is_off(next) and not is_off(was))
+}
+
+pub spec fn keeps_trying(
+  was: Controller,
+  next: Controller,
+  event: Event,
+  now: MonotonicTime,
+  outcome: Outcome,
+) -> Bool {
+  shutoff = next.shutoff
+    else return not outcome.closes_valve
+      and (was.shutoff is none or (is_off(was) and event is :reset))
+  if outcome.closes_valve { return shutoff.next_request == now + was.policy.retry }
+
+  // There was no request, so either the water is off or the next one isn't due yet.
+  is_off(next)
+    or (was.shutoff is some(earlier)
+      and not earlier.is_confirmed
+      and now < earlier.next_request
+      and shutoff.next_request == earlier.next_request)
+}

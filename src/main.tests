@@ -1,4 +1,5 @@
 // These tests run the real main against a fake house, on a simulated network and clock.
+import sim
 import server/scenarios {
   FakeResponse, HostProcess, PeerRequest, Peers, becomes_true, peer_address, run_command, set_peer,
   start_command, wait,
@@ -238,5 +239,55 @@ test "a wrong command line is refused" {
     )
     run = run_command(arguments)
     expect run.exit_code == 2 and run.stderr.contains(message)
+  })
+}
+
+// ## Faults
+
+test "whatever the network does, the water is never called off while it runs, and ends up off" {
+  set_time_limit(120s)
+  with_guard(guard => {
+    Peers.valve_is_jammed = true
+    burst_pipe()
+
+    // Nothing starts the controller again once it has been killed, so those faults are left out.
+    simulate(except: [:crash, :power_loss], () => {
+      for name in ["meter", "cellar", "valve"] { set_peer(name, :flaky(40)) }
+      wait(29s)
+      expect Peers.close_requests == 0
+      wait(20s)
+    })
+
+    expect not guard.stdout().contains("WATER OFF")
+
+    Peers.valve_is_jammed = false
+    for name in ["meter", "cellar", "valve"] { set_peer(name, :ok) }
+    expect says(guard, "WATER OFF", within: 2m) and Peers.valve_is_closed
+  })
+}
+
+test "when a cancel races the countdown, the owner is told truly which won" {
+  set_time_limit(120s)
+  with_guard(guard => {
+    burst_pipe()
+    expect says(guard, "WARNING")
+    wait(29.5s + 100ms * Sim.below(10))
+    simulate(only: [], () => {
+      guard.type_text("cancel\n")
+      wait(5s)
+    })
+
+    expect guard.stdout().contains("Canceled") == (Peers.close_requests == 0)
+    expect guard.stdout().contains("Too late") == Peers.valve_is_closed
+  })
+}
+
+test "a stop lets a request to the valve finish" {
+  with_guard(guard => {
+    set_peer("valve", :slow(1.5s))
+    burst_pipe()
+    expect says(guard, "SHUTTING OFF", within: 33s)
+    expect stop(guard) == (3, unconfirmed_stop)
+    expect guard.stdout().contains("Asked the valve to close, and it accepted.")
   })
 }

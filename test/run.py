@@ -1,0 +1,140 @@
+#!/usr/bin/env python3
+"""Runs the built program, $PROGRAM, with real sockets, pipes, terminals and signals."""
+import http.server
+import json
+import os
+import pty
+import signal
+import subprocess
+import termios
+import threading
+import time
+
+
+class Device(http.server.BaseHTTPRequestHandler):
+    def do_GET(self):
+        house = self.server
+        if self.path == "/meter":
+            self.answer({"liters_per_minute": 0 if house.is_closed else 8})
+        elif self.path == "/hung":
+            time.sleep(5)
+        else:
+            self.answer({"wet": self.path == "/wet"})
+
+    def do_POST(self):
+        house = self.server
+        body = self.rfile.read(int(self.headers["content-length"]))
+        assert (self.path, json.loads(body)) == ("/valve", {"state": "closed"})
+        house.requests += 1
+        house.is_closed = house.requests >= house.requests_needed
+        self.answer({"state": "closed"})
+
+    def answer(self, value):
+        self.send_response(200)
+        self.end_headers()
+        self.wfile.write(json.dumps(value).encode())
+
+    def log_message(self, *_):
+        pass
+
+
+class House(http.server.ThreadingHTTPServer):
+    """Its water runs until the valve has been asked `requests_needed` times."""
+    request_queue_size = 512
+
+    def __init__(self, requests_needed):
+        super().__init__(("127.0.0.1", 0), Device)
+        self.requests_needed, self.requests, self.is_closed = requests_needed, 0, False
+        threading.Thread(target=self.serve_forever, daemon=True).start()
+
+    def handle_error(self, *_):
+        pass  # The program hangs up on readings that are under way when it stops.
+
+    def start_guard(self, floors, stdin=subprocess.DEVNULL, stdout=subprocess.PIPE):
+        url = f"http://127.0.0.1:{self.server_port}"
+        command = [os.environ["PROGRAM"], "--meter", f"{url}/meter", "--valve", f"{url}/valve"]
+        for floor in floors:
+            command += ["--floor", floor, f"{url}/{floor}"]
+        command += "--warning 1s --poll 500ms --timeout 1s --retry 300ms".split()
+        guards.append(subprocess.Popen(command, stdin=stdin, stdout=stdout, text=True))
+        return guards[-1]
+
+
+def read_until(guard, text):
+    assert any(text in line for line in guard.stdout), f"it never said {text}"
+
+
+def wait_for(condition):
+    while not condition():
+        time.sleep(0.05)
+
+
+def stop(guard, how=signal.SIGTERM):
+    guard.send_signal(how)
+    return guard.wait(10)
+
+
+def a_large_house_with_a_sticky_valve():
+    house = House(requests_needed=3)
+    guard = house.start_guard(["hung", "wet"] + [f"dry{n}" for n in range(100)])
+    read_until(guard, "WARNING: wet floor at wet")
+    read_until(guard, "WATER OFF")
+    assert house.is_closed
+    assert stop(guard) == 0
+    read_until(guard, "No shutoff is unconfirmed: the water is off.")
+
+
+def a_stop_with_a_jammed_valve():
+    guard = House(requests_needed=10**9).start_guard(["wet"], stdin=subprocess.PIPE)
+    read_until(guard, "SHUTTING OFF")
+    print("cancel", file=guard.stdin, flush=True)
+    read_until(guard, "Too late")
+    assert stop(guard, signal.SIGINT) == 3
+    read_until(guard, "STILL UNCONFIRMED")
+
+
+def a_flood_of_input_and_output_that_nobody_reads():
+    for line in ["status", "nonsense"]:
+        house = House(requests_needed=10**9)
+        with subprocess.Popen(["yes", line], stdout=subprocess.PIPE) as flood:
+            guard = house.start_guard(["wet"], stdin=flood.stdout)
+            wait_for(lambda: house.requests >= 3)
+            assert stop(guard) == 3
+
+
+def a_paused_terminal():
+    house = House(requests_needed=10**9)
+    _, terminal = pty.openpty()
+    termios.tcflow(terminal, termios.TCOOFF)
+    guard = house.start_guard(["wet"], stdin=terminal, stdout=terminal)
+    wait_for(lambda: house.requests >= 3)
+    assert stop(guard) == 3
+
+
+def a_closed_pipe():
+    house = House(requests_needed=10**9)
+    guard = house.start_guard(["wet"])
+    guard.stdout.close()
+    wait_for(lambda: house.requests >= 3)
+    assert stop(guard) == 3
+
+
+def give_up(*_):
+    raise TimeoutError("the story took too long")
+
+
+guards = []
+signal.signal(signal.SIGALRM, give_up)
+try:
+    for story in [
+        a_large_house_with_a_sticky_valve,
+        a_stop_with_a_jammed_valve,
+        a_flood_of_input_and_output_that_nobody_reads,
+        a_paused_terminal,
+        a_closed_pipe,
+    ]:
+        signal.alarm(40)
+        story()
+finally:
+    for started in guards:
+        started.kill()

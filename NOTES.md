@@ -24,7 +24,7 @@ SPEC.md leaves these open. Each has the answer that the program gives today.
 4. Water that runs too long warns me, and a snooze only postpones that.
 5. I'm never told that the water is off until a fresh reading shows no flow, and until then the
    controller keeps trying, whatever the valve says.
-6. A device that hangs, or a screen that nobody reads, never holds up the rest.
+6. A device that hangs, a flood of input or a screen that nobody reads never holds up the rest.
 7. When I stop the controller, it tells me truthfully whether a shutoff is unconfirmed.
 
 ## Other rules
@@ -38,3 +38,4 @@ SPEC.md leaves these open. Each has the answer that the program gives today.
   meter goes silent while water runs, the warning still comes. Otherwise silence starts no warning.
 - A sensor is silent after three missed readings in a row. A late, failed or garbled answer is a miss.
 - Changing the machine's date moves no countdown. Time that the machine spends asleep isn't counted.
+- A stop doesn't wait for commands that are still unread.

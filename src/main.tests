@@ -174,6 +174,15 @@ test "neither a slip nor the end of input stops a shutoff" {
   })
 }
 
+test "a flood of commands doesn't keep a stop waiting" {
+  with_guard(guard => {
+    guard.type_text("status\n".repeat(900))
+    guard.signal(:term)
+    expect guard.wait_for_exit(5s) == 0
+    expect guard.stdout().count("Status") < 10
+  })
+}
+
 test "the water is shut off even if nobody is reading the output" {
   with_guard(guard => {
     guard.close_output()

@@ -101,7 +101,13 @@ fn listen(home: Home, signals: sockets.SignalQueue) {
 }
 
 fn hear_owner() {
-  io.each_stdin_line(line => obey(line.utf8_lossy())) catch e {
+  io.each_stdin_line(line => {
+    obey(line.utf8_lossy())
+
+    // The other tasks get a turn after each line. Otherwise a flood of commands would refill the
+    // inbox whenever it had room, and neither a reading nor a stop would ever get in.
+    if tasks.sleep(0s) is not :woke { fail io.error("standard input", :canceled) }
+  }) catch e {
     if not tasks.is_canceled() { say("Commands can't be read: {e.unquoted()}.") }
   }
 

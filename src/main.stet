@@ -3,11 +3,12 @@ import cli
 import client
 import settings
 import sockets
-import ./controller { Policy }
+import ./controller { Controller, Policy }
 import ./devices { Device }
 import ./output { Backlog, Output }
 import ./runner { Floor, Home }
-import ./wording
+import ./ending { Ending }
+import ./promises
 
 // Watches for leaks, warns you, and then closes the water main.
 data Options {
@@ -30,8 +31,6 @@ Options is cli.Cli {
 
 type Length = Duration where it > 0s, "has to be longer than 0s"
 
-const unconfirmed_exit_code: u8 = 3
-
 fn device(option: Literal, address: cli.Setting, timeout: Duration) -> Device {
   problem = cli.invalid("leakguard", "{option} needs an address such as http://10.0.0.5/state")
   url = settings.parse_url(address.setting()) else fail problem
@@ -53,13 +52,20 @@ fn read_home() -> Home {
 }
 
 fn guard(home: Home, signals: sockets.SignalQueue) -> u8 {
-  state = runner.run(home, signals)
-  output.say(wording.farewell(state))
-  if state.shutoff is some(shutoff) and not shutoff.is_confirmed {
-    unconfirmed_exit_code
-  } else {
-    0
-  }
+  // The farewell is about the state that the run ended in, and nothing is said after it.
+  claim any runner.run(_, _) returned state { say_farewell(state) returned result }
+  claim after say_farewell(_) returned _ { output.say never called }
+
+  say_farewell(runner.run(home, signals))
+}
+
+// Says the last line, and returns the exit code.
+fn say_farewell(state: Controller) -> u8 {
+  claim last output.say(line) returned _ and promises.stop_is_truthful(state, line, result)
+
+  ending = Ending(state)
+  output.say(ending.last_line)
+  ending.exit_code
 }
 
 fn main() -> u8 {

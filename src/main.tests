@@ -67,6 +67,12 @@ const off_stop = "Stopped. No shutoff is unconfirmed: the water is off."
 const unconfirmed_stop =
   "Stopped. A shutoff is STILL UNCONFIRMED: water may be running. Close the main by hand."
 
+const unheard_stop =
+  "Stopped. No shutoff is unconfirmed: the flow stopped, but the valve may still be open."
+
+const warning_stop =
+  "Stopped. No shutoff is unconfirmed, but a WARNING was running, and the water was left on."
+
 fn burst_pipe() {
   Peers.tap_is_on = true
   Peers.wet_floors.add("cellar")
@@ -232,8 +238,16 @@ test "a stop during a warning says that the water was left on" {
   with_guard(guard => {
     burst_pipe()
     expect says(guard, "WARNING")
-    (code, last) = stop(guard)
-    expect code == 0 and last.ends_with("the water was left on.") and Peers.close_requests == 0
+    expect stop(guard) == (0, warning_stop) and Peers.close_requests == 0
+  })
+}
+
+test "a stop says that the valve may still be open if it never accepted a request" {
+  with_guard(guard => {
+    set_peer("valve", each(:down, :stall, :status(500), :status(302)))
+    Peers.wet_floors.add("kitchen")
+    expect says(guard, "WATER OFF", within: 36s)
+    expect stop(guard) == (0, unheard_stop) and not Peers.valve_is_closed
   })
 }
 
@@ -288,6 +302,19 @@ test "when a cancel races the countdown, the owner is told truly which won" {
 
     expect guard.stdout().contains("Canceled") == (Peers.close_requests == 0)
     expect guard.stdout().contains("Too late") == Peers.valve_is_closed
+  })
+}
+
+test "when a stop races the countdown, the last line says whether the valve was asked" {
+  set_time_limit(120s)
+  with_guard(guard => {
+    Peers.valve_is_jammed = true
+    burst_pipe()
+    expect says(guard, "WARNING")
+    wait(29.5s + 100ms * each(0..10))
+    ending = simulate(only: [], () => stop(guard))
+    expect ending
+      == if Peers.close_requests == 0 { (0, warning_stop) } else { (3, unconfirmed_stop) }
   })
 }
 

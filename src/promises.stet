@@ -116,6 +116,10 @@ spec fn is_off(state: Controller) -> Bool {
   state.shutoff is some(shutoff) and shutoff.is_confirmed
 }
 
+spec fn was_heard(state: Controller) -> Bool {
+  state.shutoff is some(shutoff) and shutoff.was_heard
+}
+
 pub spec fn off_needs_fresh_reading(
   was: Controller,
   next: Controller,
@@ -158,4 +162,19 @@ pub spec fn keeps_trying(
       and not earlier.is_confirmed
       and now < earlier.next_request
       and shutoff.next_request == earlier.next_request)
+}
+
+spec fn has_warning(state: Controller) -> Bool {
+  state.flow.warning_ends is not none or any alarm in state.floors { alarm is :warning(_) }
+}
+
+// This is about the words themselves, so that two lines can't be swapped.
+pub spec fn stop_is_truthful(state: Controller, line: Str, exit_code: Int) -> Bool {
+  is_unconfirmed = state.shutoff is not none and not is_off(state)
+  exit_code == (if is_unconfirmed { 3 } else { 0 })
+    and line.contains("STILL UNCONFIRMED") == is_unconfirmed
+    and line.contains("No shutoff is unconfirmed") == (not is_unconfirmed)
+    and line.contains("the water is off") == (is_off(state) and was_heard(state))
+    and line.contains("the valve may still be open") == (is_off(state) and not was_heard(state))
+    and line.contains("WARNING") == has_warning(state)
 }

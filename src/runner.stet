@@ -31,6 +31,8 @@ fn inbox(take request: queue.Request<Input>) -> queue.Response<Input> { Inbox.ha
 
 // Guards the home until a signal arrives, and returns the state that it was left in.
 pub fn run(home: Home, signals: sockets.SignalQueue) -> Controller {
+  claim any control(_, _) returned state { result == state }
+
   with Inbox = queue.Queue<Input>.new(64) {
     queue.Queue<MonotonicTime>.new(1).with_handle(requests => {
       (state, _) = tasks.all(
@@ -57,6 +59,8 @@ pub fn run(home: Home, signals: sockets.SignalQueue) -> Controller {
 }
 
 fn control(home: Home, close_valve: fn(MonotonicTime)) -> Controller {
+  claim last Controller.step(latest, _, _) returned _ and result == latest
+
   words = Wording { policy: home.policy, floor_names: home.floors.map(floor => floor.name) }
   var state = Controller(home.policy, home.floors.size), silence = Silence()
   say("Watching the meter and {home.floors.size.with_noun("floor sensor")}.")

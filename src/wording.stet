@@ -85,20 +85,6 @@ fn time_left(until: MonotonicTime, now: MonotonicTime) -> Text {
   length((until - now).round_down(1s))
 }
 
-// The last line that's printed.
-pub fn farewell(state: Controller) -> Str {
-  match state.shutoff {
-    some(shutoff) if not shutoff.is_confirmed =>
-      "Stopped. A shutoff is STILL UNCONFIRMED: water may be running. Close the main by hand."
-    some(shutoff) if not shutoff.was_heard =>
-      "Stopped. No shutoff is unconfirmed: the flow stopped, but the valve may still be open."
-    some(_) => "Stopped. No shutoff is unconfirmed: the water is off."
-    none if not state.warnings().is_empty() =>
-      "Stopped. No shutoff is unconfirmed, but a WARNING was running, and the water was left on."
-    none => "Stopped. No shutoff is unconfirmed."
-  }
-}
-
 // Writes 30m, and not 30m0s.
 pub fn length(span: Duration) -> Text {
   time.format_duration(span).replace("m0s", "m").replace("h0m", "h")

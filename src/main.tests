@@ -15,6 +15,8 @@ shared type House {
   valve_is_jammed: Bool = false,  // It then says that it closed, and doesn't.
   valve_is_closed: Bool = false,
   close_requests: Int = 0,
+  meter_delay: Duration = 0s,  // It measures at once, and answers this much later.
+  meter_requests: Int = 0,
 }
 
 House is Peers {
@@ -22,7 +24,8 @@ House is Peers {
     match request.peer {
       "meter" => {
         rate = if @tap_is_on and not @valve_is_closed { 8 } else { 0 }
-        FakeResponse { body: "\{\"liters_per_minute\": {rate}}" }
+        @meter_requests += 1
+        FakeResponse { body: "\{\"liters_per_minute\": {rate}}", delay_ms: @meter_delay.ms() }
       }
       "valve" => {
         expect request.route == ["POST"] and request.text_at("state") == "closed"
@@ -38,11 +41,11 @@ House is Peers {
 with Peers = House {}
 
 // Water may run for two minutes, and a warning lasts for 30 seconds.
-fn with_guard(story: fn(HostProcess)) {
+fn with_guard(options: Str = "", story: fn(HostProcess)) {
   devices = "--meter {peer_address("meter")} --valve {peer_address("valve")}"
   floors = ["kitchen", "cellar"].map(name => "--floor {name} {peer_address(name)}").join(" ")
   scenarios.run(main, autostart: false, () => {
-    guard = start_command("{devices} {floors} --max-flow 2m --warning 30s")
+    guard = start_command("{devices} {floors} --max-flow 2m --warning 30s {options}")
     expect says(guard, "Watching the meter and 2 floor sensors.")
     story(guard)
   })
@@ -115,6 +118,30 @@ test "a silent meter can't confirm a shutoff, and the stop says so" {
     wait(1m)
     expect Peers.valve_is_closed and Peers.close_requests >= 5
     expect stop(guard) == (3, unconfirmed_stop)
+  })
+}
+
+test "a slow meter's \"no flow\" counts only if it was asked for after the shutoff began" {
+  with_guard("--timeout 20s", guard => {
+    Peers.valve_is_jammed = true
+    Peers.wet_floors.add("cellar")
+    expect says(guard, "WARNING")
+    wait(25s)
+
+    // The meter measures no flow, and the pipe bursts while that answer is on its way.
+    Peers.meter_delay = 10s
+    stale = Peers.meter_requests + 1
+    expect becomes_true(3s, () => Peers.meter_requests == stale) and Peers.close_requests == 0
+    Peers.tap_is_on = true
+    expect says(guard, "SHUTTING OFF", within: 6s) and Peers.meter_requests == stale
+
+    // The next request comes long before the timeout, so the answer did arrive.
+    expect becomes_true(8s, () => Peers.meter_requests > stale)
+    wait(20s)
+    expect not guard.stdout().contains("WATER OFF") and Peers.close_requests >= 5
+
+    Peers.valve_is_jammed = false
+    expect says(guard, "WATER OFF", within: 26s) and stop(guard) == (0, off_stop)
   })
 }
 

@@ -130,21 +130,51 @@ fn obey(line: Str) {
 }
 
 fn poll(home: Home, sensor: Sensor) {
-  loop {
-    asked_at = Clock.monotonic()
-    post(Input.answered(sensor, read(home, sensor, asked_at)) catch fault {
-      :missed(sensor, fault)
-    })
+  // A reading is passed on just as it was taken, and a miss never stands in for one.
+  claim before post(input) {
+    input is :missed(_, _)
+      or (input is :answered(_, event) and last read(_, sensor) returned got and got == event)
+  }
 
-    if tasks.sleep(asked_at + home.poll - Clock.monotonic()) is not :woke { return }
+  loop {
+    next_poll = Clock.monotonic() + home.poll
+    post(Input.answered(sensor, read(home, sensor)) catch fault { :missed(sensor, fault) })
+    if tasks.sleep(next_poll - Clock.monotonic()) is not :woke { return }
   }
 }
 
-fn read(home: Home, sensor: Sensor, asked_at: MonotonicTime) -> Event {
+fn read(home: Home, sensor: Sensor) -> Event {
+  claim if succeeds {
+    match sensor {
+      :meter => read_meter returned result
+      :floor(floor) => any Device.is_wet(_) returned is_wet { result == :floor_read(floor, is_wet) }
+    }
+  }
+
   match sensor {
-    :meter => :meter_read(home.meter.is_flowing(), asked_at)
+    :meter => read_meter(home.meter)
     :floor(floor) => :floor_read(floor, home.floors[floor].device.is_wet())
   }
+}
+
+fn read_meter(meter: Device) -> Event {
+  // A reading is dated from before it was asked for, however late it's answered.
+  claim before read_clock() { Device.is_flowing never called }
+  claim if succeeds {
+    result is :meter_read(is_flowing, time)
+      and read_clock returned time
+      and Device.is_flowing returned is_flowing
+  }
+
+  asked_at = read_clock()
+  :meter_read(meter.is_flowing(), asked_at)
+}
+
+// Claims name this and not the Clock, which the HTTP client reads too.
+fn read_clock() -> MonotonicTime {
+  claim Clock.monotonic returned result
+
+  Clock.monotonic()
 }
 
 fn ask_valve(valve: Device, sent_at: MonotonicTime) {

@@ -91,9 +91,12 @@ pub fn Controller.step(edit self, event: Event, now: MonotonicTime) -> Outcome {
   claim promises.flow_is_timed(old self, self, event, now)
   claim promises.long_flow_warns(old self, self, event, now)
 
-  // Only a fresh reading shows that the water is off, and until then the requests go on.
+  // Only a fresh reading shows that the water is off.
   claim promises.off_needs_fresh_reading(old self, self, event, now, result)
+
+  // The requests go on until the water is off and the valve has accepted one.
   claim promises.keeps_trying(old self, self, event, now, result)
+  claim promises.heard_needs_acceptance(old self, self, event)
 
   // Countdowns come before the event, so that a late cancel can't win by arriving ahead of a tick.
   var notices = List<Notice>()

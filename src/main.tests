@@ -151,8 +151,13 @@ test "a valve that was out of reach is asked again, even though nothing flows" {
     Peers.wet_floors.add("kitchen")
     expect says(guard, "Asked the valve to close, but it can't be reached.", within: 35s)
     expect says(guard, "WATER OFF")
+    wait(1m)
+    expect guard.stdout().count("Asked the valve to close") == 13
+
     set_peer("valve", :ok)
     expect becomes_true(6s, () => Peers.valve_is_closed)
+    wait(20s)
+    expect Peers.close_requests == 1 and stop(guard) == (0, off_stop)
   })
 }
 

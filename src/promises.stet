@@ -116,6 +116,10 @@ spec fn is_off(state: Controller) -> Bool {
   state.shutoff is some(shutoff) and shutoff.is_confirmed
 }
 
+spec fn flows_again(was: Controller, next: Controller) -> Bool {
+  is_off(was) and next.shutoff is not none and not is_off(next)
+}
+
 spec fn was_heard(state: Controller) -> Bool {
   state.shutoff is some(shutoff) and shutoff.was_heard
 }
@@ -128,7 +132,7 @@ pub spec fn off_needs_fresh_reading(
   outcome: Outcome,
 ) -> Bool {
   shutoff = next.shutoff else return not outcome.notices.has(:water_off)
-  began = if was.shutoff is some(earlier) and not (is_off(was) and not is_off(next)) {
+  began = if was.shutoff is some(earlier) and not flows_again(was, next) {
     earlier.began
   } else {
     now
@@ -154,14 +158,24 @@ pub spec fn keeps_trying(
   shutoff = next.shutoff
     else return not outcome.closes_valve
       and (was.shutoff is none or (is_off(was) and event is :reset))
-  if outcome.closes_valve { return shutoff.next_request == now + was.policy.retry }
 
-  // There was no request, so either the water is off or the next one isn't due yet.
-  is_off(next)
-    or (was.shutoff is some(earlier)
-      and not earlier.is_confirmed
-      and now < earlier.next_request
-      and shutoff.next_request == earlier.next_request)
+  // A shutoff that begins, or begins again, asks at once.
+  due = if was.shutoff is some(earlier) and not flows_again(was, next) {
+    earlier.next_request
+  } else {
+    now
+  }
+
+  is_settled = is_off(next) and was_heard(next)
+  outcome.closes_valve == (due <= now and not is_settled)
+    and shutoff.next_request == (if outcome.closes_valve { now + was.policy.retry } else { due })
+}
+
+// The valve has heard only once it has accepted a request that was sent during this shutoff.
+pub spec fn heard_needs_acceptance(was: Controller, next: Controller, event: Event) -> Bool {
+  shutoff = next.shutoff else return true
+  is_accepted = event is :valve_accepted(sent_at) and sent_at >= shutoff.began
+  was_heard(next) == (is_accepted or (was_heard(was) and not flows_again(was, next)))
 }
 
 spec fn has_warning(state: Controller) -> Bool {

@@ -178,6 +178,13 @@ fn read_clock() -> MonotonicTime {
 }
 
 fn ask_valve(valve: Device, sent_at: MonotonicTime) {
+  // The controller hears of an acceptance just when there was one.
+  claim before post(input) {
+    input == :event(:valve_accepted(sent_at)) and Device.close returned _
+  }
+
+  claim Device.close failed _ or post called
+
   valve.close() catch fault {
     return say("Asked the valve to close, but {fault.describe()}.")
   }

@@ -76,6 +76,9 @@ pub fn Controller.step(edit self, event: Event, now: MonotonicTime) -> Outcome {
       and (@shutoff is not none) == result.closes_valve
   }
 
+  // That's announced once, with the sensor whose warning ran out first.
+  claim promises.shutoff_is_announced(old self, now, result)
+
   // A warning is announced, lasts its full time, and only the owner can end it.
   claim every floor in 0..@floors.size {
     promises.floor_warning_is_fair(old self, self, floor, event, now, result)
@@ -115,9 +118,11 @@ pub fn Controller.step(edit self, event: Event, now: MonotonicTime) -> Outcome {
   Outcome { closes_valve: @take_request(now), notices }
 }
 
+// Several warnings can run out between two steps, and this returns the one that did so first.
 fn Controller.overdue_warning(self, now: MonotonicTime) -> Sensor? {
-  if @flow.is_overdue(now) { return :meter }
-  :floor(try @floors.find_where(alarm => alarm.is_overdue(now)))
+  warnings = @warnings()
+  (sensor, ends) = try warnings.min_by(warning => warning.1)
+  if ends <= now { sensor } else { none }
 }
 
 fn Controller.begin_shutoff(edit self, now: MonotonicTime) {
@@ -163,6 +168,12 @@ fn Controller.resume(edit self, now: MonotonicTime, edit notices: List<Notice>) 
 
 // Returns each warning that's counting down, with the time that it runs out.
 pub fn Controller.warnings(self) -> List<(Sensor, MonotonicTime)> {
+  claim every warning in result { promises.warning_end(self, warning.0) == warning.1 }
+  claim if @flow.warning_ends is some(ends) { result.has((:meter, ends)) }
+  claim every floor, alarm in @floors {
+    if alarm is :warning(ends) { result.has((:floor(floor), ends)) }
+  }
+
   var warnings = List<(Sensor, MonotonicTime)>()
   if @flow.warning_ends is some(ends) { warnings.push((:meter, ends)) }
   for floor, alarm in @floors {

@@ -50,6 +50,18 @@ test "a second wet floor has its own warning, and doesn't put off the first" {
   expect controller.step(:tick, at(1m)) == closes([:shutting_off(cellar)])
 }
 
+test "of warnings that run out between two ticks, the shutoff names the first" {
+  var controller = home()
+  _ = controller.meter(true, 0s)
+  _ = controller.step(cellar_wet, at(30m - 5ms))
+  _ = controller.step(kitchen_wet, at(30m))
+  if each(false, true) {
+    expect controller.step(:tick, at(30m + 5ms)) == says([:warning(:meter)])
+  }
+
+  expect controller.step(:tick, at(31m + 100ms)) == closes([:shutting_off(cellar)])
+}
+
 test "a cancel excuses the floors that warned, for a while, and no others" {
   var controller = home()
   _ = controller.step(kitchen_wet, at(0s))

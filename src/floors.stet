@@ -19,7 +19,3 @@ pub fn FloorAlarm.read(edit self, is_wet: Bool, now: MonotonicTime, countdown: D
 pub fn FloorAlarm.canceled(self, excused_until: MonotonicTime) -> FloorAlarm {
   if self is :warning(_) { :excused(excused_until) } else { self }
 }
-
-pub fn FloorAlarm.is_overdue(self, now: MonotonicTime) -> Bool {
-  self is :warning(ends) and now >= ends
-}

@@ -43,7 +43,3 @@ pub fn FlowAlarm.clear(edit self) {
 pub fn FlowAlarm.is_snoozed(self, now: MonotonicTime) -> Bool {
   @snoozed_until is some(until) and now < until
 }
-
-pub fn FlowAlarm.is_overdue(self, now: MonotonicTime) -> Bool {
-  @warning_ends is some(ends) and now >= ends
-}

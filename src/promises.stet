@@ -1,10 +1,34 @@
 // What Controller.step is proved to do, from the state `was` to the state `next`. These read the
 // states' fields and call none of the controller's code, so that one slip can't change both.
-import ./controller { Controller, Event, Outcome }
+import ./controller { Controller, Event, Outcome, Sensor }
 
 pub spec fn has_run_out(state: Controller, now: MonotonicTime) -> Bool {
   (state.flow.warning_ends is some(flow_ends) and flow_ends <= now)
     or any alarm in state.floors { alarm is :warning(ends) and ends <= now }
+}
+
+pub spec fn warning_end(state: Controller, sensor: Sensor) -> MonotonicTime? {
+  match sensor {
+    :meter => state.flow.warning_ends
+    :floor(floor) => if state.floors.get(floor) is some(:warning(ends)) { ends } else { none }
+  }
+}
+
+pub spec fn ran_out_first(state: Controller, sensor: Sensor, now: MonotonicTime) -> Bool {
+  first = warning_end(state, sensor) else return false
+  first <= now
+    and not (state.flow.warning_ends is some(flow_ends) and flow_ends < first)
+    and not any alarm in state.floors { alarm is :warning(ends) and ends < first }
+}
+
+pub spec fn shutoff_is_announced(was: Controller, now: MonotonicTime, outcome: Outcome) -> Bool {
+  if not has_run_out(was, now) {
+    return not outcome.notices.any(notice => notice is :shutting_off(_))
+  }
+
+  outcome.notices.first() is some(:shutting_off(cause))
+    and ran_out_first(was, cause, now)
+    and not outcome.notices[1..].any(notice => notice is :shutting_off(_))
 }
 
 spec fn is_guarding(was: Controller, next: Controller) -> Bool {

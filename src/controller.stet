@@ -101,6 +101,21 @@ pub fn Controller.step(edit self, event: Event, now: MonotonicTime) -> Outcome {
   claim promises.keeps_trying(old self, self, event, now, result)
   claim promises.heard_needs_acceptance(old self, self, event)
 
+  // A reset ends a confirmed shutoff, and nothing else ends any.
+  claim promises.reset_ends_shutoff(old self, self, event)
+
+  // The owner is told all that happened, and nothing that didn't.
+  claim every notice: Notice {
+    promises.notice_is_truthful(old self, self, notice, event, now, result)
+  }
+
+  // After "canceled", it takes a whole new warning to shut the water off.
+  claim if result.notices.any(notice => notice is :canceled(_) | :nothing_to_cancel) {
+    not result.closes_valve and @shutoff is none and every later: MonotonicTime {
+      if promises.has_run_out(self, later) { later >= now + @policy.warning }
+    }
+  }
+
   // Countdowns come before the event, so that a late cancel can't win by arriving ahead of a tick.
   var notices = List<Notice>()
   if @shutoff is none and @overdue_warning(now) is some(cause) {
@@ -153,6 +168,12 @@ fn Controller.guard(edit self, event: Event, now: MonotonicTime, edit notices: L
 }
 
 fn Controller.cancel(edit self, now: MonotonicTime, edit notices: List<Notice>) {
+  claim every notice: Notice {
+    notices.count(given => given == notice)
+      == (old notices).count(given => given == notice)
+        + if promises.answers_cancel(old self, notice) { 1 } else { 0 }
+  }
+
   warnings = @warnings()
   if warnings.is_empty() { notices.push(:nothing_to_cancel) }
   for (sensor, _) in warnings { notices.push(:canceled(sensor)) }
@@ -168,6 +189,11 @@ fn Controller.resume(edit self, now: MonotonicTime, edit notices: List<Notice>) 
 
 // Returns each warning that's counting down, with the time that it runs out.
 pub fn Controller.warnings(self) -> List<(Sensor, MonotonicTime)> {
+  claim every sensor: Sensor {
+    result.count(warning => warning.0 == sensor)
+      == if promises.warning_end(self, sensor) is none { 0 } else { 1 }
+  }
+
   claim every warning in result { promises.warning_end(self, warning.0) == warning.1 }
   claim if @flow.warning_ends is some(ends) { result.has((:meter, ends)) }
   claim every floor, alarm in @floors {

@@ -123,6 +123,15 @@ test "canceling a flow warning gives the water a whole new allowance" {
   expect controller.meter(true, 63m) == says([:warning(:meter)])
 }
 
+test "a flow warning that begins just as a floor's is canceled is told last, and stands" {
+  var controller = home()
+  _ = controller.meter(true, 0s)
+  _ = controller.step(kitchen_wet, at(30m))
+  expect controller.step(:cancel, at(30m + 1us)) == says([:canceled(kitchen), :warning(:meter)])
+  expect controller.step(:tick, at(31m)) == says([])
+  expect controller.step(:tick, at(31m + 1us)) == closes([:shutting_off(:meter)])
+}
+
 test "canceling a floor's warning gives the water no more time" {
   var controller = home()
   _ = controller.meter(true, 0s)

@@ -1,6 +1,6 @@
 // What Controller.step is proved to do, from the state `was` to the state `next`. These read the
 // states' fields and call none of the controller's code, so that one slip can't change both.
-import ./controller { Controller, Event, Outcome, Sensor }
+import ./controller { Controller, Event, Notice, Outcome, Sensor }
 
 pub spec fn has_run_out(state: Controller, now: MonotonicTime) -> Bool {
   (state.flow.warning_ends is some(flow_ends) and flow_ends <= now)
@@ -115,10 +115,14 @@ pub spec fn flow_is_timed(
   }
 }
 
+spec fn is_snoozed(state: Controller, now: MonotonicTime) -> Bool {
+  state.flow.snoozed_until is some(until) and now < until
+}
+
 spec fn is_flow_due(state: Controller, now: MonotonicTime) -> Bool {
   state.flow.running_since is some(since)
     and now - since > state.policy.max_flow
-    and not (state.flow.snoozed_until is some(until) and now < until)
+    and not is_snoozed(state, now)
 }
 
 pub spec fn long_flow_warns(
@@ -200,6 +204,49 @@ pub spec fn heard_needs_acceptance(was: Controller, next: Controller, event: Eve
   shutoff = next.shutoff else return true
   is_accepted = event is :valve_accepted(sent_at) and sent_at >= shutoff.began
   was_heard(next) == (is_accepted or (was_heard(was) and not flows_again(was, next)))
+}
+
+pub spec fn reset_ends_shutoff(was: Controller, next: Controller, event: Event) -> Bool {
+  was.shutoff is none or (next.shutoff is none) == (event is :reset and is_off(was))
+}
+
+pub spec fn answers_cancel(was: Controller, notice: Notice) -> Bool {
+  match notice {
+    :canceled(sensor) => warning_end(was, sensor) is not none
+    :nothing_to_cancel => not has_warning(was)
+    else => false
+  }
+}
+
+// Each notice is given once when it's true, and never otherwise.
+pub spec fn notice_is_truthful(
+  was: Controller,
+  next: Controller,
+  notice: Notice,
+  event: Event,
+  now: MonotonicTime,
+  outcome: Outcome,
+) -> Bool {
+  is_true = match notice {
+    :warning(sensor) => warning_end(next, sensor) is not none
+      and (warning_end(was, sensor) is none or (sensor is :meter and event is :snooze(_)))
+    :canceled(_) | :nothing_to_cancel =>
+      event is :cancel and is_guarding(was, next) and answers_cancel(was, notice)
+    :snoozed(length) => event == :snooze(length) and is_guarding(was, next)
+    :warning_postponed =>
+      event is :snooze(_) and is_guarding(was, next) and was.flow.warning_ends is not none
+    :snooze_ended => event is :resume and is_snoozed(was, now)
+    :not_snoozed => event is :resume and not is_snoozed(was, now)
+    :shutting_off(_) => return true  // See shutoff_is_announced, which allows for a tie.
+    :too_late => event is :cancel | :snooze(_) and next.shutoff is not none
+    :water_off => is_off(next) and not is_off(was)
+    :flowing_again => is_off(was) and event is :meter_read(true, _)
+    :was_reset => event is :reset and is_off(was)
+    :nothing_to_reset => event is :reset and is_guarding(was, next)
+    :not_off_yet => event is :reset and next.shutoff is not none
+  }
+
+  outcome.notices.count(given => given == notice) == if is_true { 1 } else { 0 }
 }
 
 spec fn has_warning(state: Controller) -> Bool {

@@ -1,8 +1,32 @@
 import ./times { at }
 
+const policy = Policy { max_flow: 30m, warning: 1m, recheck: 15m, retry: 5s }
+const words = Wording { policy, floor_names: ["kitchen", "cellar"] }
+
+fn worded(notice: Notice) -> Text { words.notice(notice) }
+
+// The claims stop at which notice is given, so each one's words are checked here.
+test worded {
+  :warning(:meter)         => "WARNING: water ran for over 30m. Shutting off in 1m unless you type `cancel` or `snooze 2h`."
+  :warning(:floor(1))      => "WARNING: wet floor at cellar. Shutting off in 1m unless you type `cancel`."
+  :canceled(:meter)        => "Canceled: the water may run for another 30m."
+  :canceled(:floor(1))     => "Canceled: cellar will warn again if it's still wet in 15m."
+  :nothing_to_cancel       => "There's no warning to cancel."
+  :snoozed(2h)             => "Flow alarms are snoozed for 2h. A wet floor still warns."
+  :warning_postponed       => "The flow warning is postponed until the snooze ends."
+  :snooze_ended            => "The snooze is ended."
+  :not_snoozed             => "There's no snooze to end."
+  :shutting_off(:meter)    => "SHUTTING OFF: water ran for over 30m, and nobody canceled."
+  :shutting_off(:floor(0)) => "SHUTTING OFF: wet floor at kitchen, and nobody canceled."
+  :too_late                => "Too late: the shutoff has begun. Once the water is off, you can type `reset`."
+  :water_off               => "WATER OFF: a fresh reading shows no flow. Type `reset` before you open the valve."
+  :flowing_again           => "SHUTTING OFF AGAIN: water is flowing, so the shutoff is unconfirmed."
+  :was_reset               => "Reset: watching for leaks again. You can open the valve."
+  :nothing_to_reset        => "There's no shutoff to reset."
+  :not_off_yet             => "Can't reset: the shutoff is still unconfirmed."
+}
+
 test "the status has each warning, the flow, the snooze and the silent sensors" {
-  policy = Policy { max_flow: 30m, warning: 1m, recheck: 15m, retry: 5s }
-  words = Wording { policy, floor_names: ["kitchen", "cellar"] }
   var state = Controller(policy, 2)
   expect words.status(state, [], at(0s)) == "Status: watching."
 

@@ -1,5 +1,6 @@
 // These tests run the real main against a fake house, on a simulated network and clock.
 import sim
+import system { FakeEnv }
 import server/scenarios {
   FakeResponse, HostProcess, PeerRequest, Peers, becomes_true, peer_address, run_command, set_peer,
   start_command, wait,
@@ -55,13 +56,22 @@ fn says(guard: HostProcess, text: Str, within: Duration = 3s) -> Bool {
   becomes_true(within, () => guard.stdout().contains(text))
 }
 
+// Types a command, and returns the lines that follow at once, without their times.
+fn reply_to(guard: HostProcess, command: Str) -> List<Text> {
+  seen = guard.stdout().size
+  guard.type_text("{command}\n")
+  wait(10ms)
+  guard.stdout()[seen..].lines().map(without_time)
+}
+
+fn without_time(line: Str) -> Text { line.cut(' ').1 else "" }
+
 // Stops the program, and returns its exit code and its last line, without the time.
 fn stop(guard: HostProcess) -> (Int?, Text) {
   guard.signal(:term)
   code = guard.wait_for_exit(5s)
   expect guard.stderr() == ""
-  last = guard.stdout().lines().last() else ""
-  (code, last.cut(' ').1 else "")
+  (code, without_time(guard.stdout().lines().last() else ""))
 }
 
 const quiet_stop = "Stopped. No shutoff is unconfirmed."
@@ -161,6 +171,29 @@ test "a valve that was out of reach is asked again, even though nothing flows" {
   })
 }
 
+test "water that flows again after a confirmed shutoff is shut off again, with no warning" {
+  with_guard(guard => {
+    burst_pipe()
+    expect says(guard, "WATER OFF", within: 36s)
+    wait(1m)
+
+    Peers.valve_is_jammed = true
+    Peers.valve_is_closed = false
+    expect says(guard, "SHUTTING OFF AGAIN")
+      and becomes_true(500ms, () => Peers.close_requests == 2)
+    expect reply_to(guard, "reset") == ["Can't reset: the shutoff is still unconfirmed."]
+    wait(22s)
+    expect Peers.close_requests == 6
+    expect guard.stdout().count("WARNING") == 1 and guard.stdout().count("WATER OFF") == 1
+
+    is_mended = each(false, true)
+    Peers.valve_is_jammed = not is_mended
+    wait(8s)
+    expect guard.stdout().count("WATER OFF") == if is_mended { 2 } else { 1 }
+    expect stop(guard) == if is_mended { (0, off_stop) } else { (3, unconfirmed_stop) }
+  })
+}
+
 // ## The owner
 
 test "a canceled warning leaves the water on" {
@@ -174,6 +207,23 @@ test "a canceled warning leaves the water on" {
   })
 }
 
+test "a floor that stays wet warns again after --recheck, with a whole new countdown" {
+  with_guard("--recheck 45s", guard => {
+    Peers.wet_floors.add("cellar")
+    expect says(guard, "WARNING")
+    wait(10s)
+    expect reply_to(guard, "cancel")
+      == ["Canceled: cellar will warn again if it's still wet in 45s."]
+    wait(44s)
+    expect guard.stdout().count("WARNING") == 1
+    expect becomes_true(3s, () => guard.stdout().count("WARNING: wet floor at cellar") == 2)
+    wait(29s)
+    expect Peers.close_requests == 0
+    expect says(guard, "SHUTTING OFF: wet floor at cellar") and says(guard, "WATER OFF")
+    expect Peers.valve_is_closed
+  })
+}
+
 test "a pool can be filled during a snooze, but not for longer" {
   with_guard(guard => {
     guard.type_text("snooze 4m\n")
@@ -182,6 +232,27 @@ test "a pool can be filled during a snooze, but not for longer" {
     expect not guard.stdout().contains("WARNING")
     expect says(guard, "WARNING: water ran for over 2m.")
     expect says(guard, "WATER OFF", within: 34s)
+  })
+}
+
+test "resume ends a snooze, and the postponed warning gets a whole new countdown" {
+  with_guard(guard => {
+    Peers.tap_is_on = true
+    expect says(guard, "WARNING", within: 123s)
+    expect reply_to(guard, "snooze 2h") == [
+      "Flow alarms are snoozed for 2h. A wet floor still warns.",
+      "The flow warning is postponed until the snooze ends.",
+    ]
+
+    wait(1m)
+    expect reply_to(guard, "resume") == [
+      "The snooze is ended.",
+      "WARNING: water ran for over 2m. Shutting off in 30s unless you type `cancel` or `snooze 2h`.",
+    ]
+    expect reply_to(guard, "resume") == ["There's no snooze to end."]
+    wait(29s)
+    expect Peers.close_requests == 0
+    expect says(guard, "WATER OFF", within: 4s) and Peers.valve_is_closed
   })
 }
 
@@ -281,6 +352,26 @@ test "a stop says that the valve may still be open if it never accepted a reques
     expect says(guard, "WATER OFF", within: 36s)
     expect stop(guard) == (0, unheard_stop) and not Peers.valve_is_closed
   })
+}
+
+test "--poll and --retry set how often the devices are asked" {
+  with_guard("--poll 10s --retry 3s", guard => {
+    Peers.valve_is_jammed = true
+    burst_pipe()
+    expect says(guard, "SHUTTING OFF", within: 41s)
+    wait(1s)
+    readings = Peers.meter_requests
+    wait(31s)
+    expect Peers.meter_requests == readings + 3 and Peers.close_requests == 11
+  })
+}
+
+test "the defaults are the ones that the owner is told of" {
+  with Env = FakeEnv { arguments: ["--meter", "http://m", "--valve", "http://v"] } {
+    home = read_home()
+    expect home.policy == Policy { max_flow: 30m, warning: 1m, recheck: 15m, retry: 5s }
+    expect home.poll == 2s
+  }
 }
 
 test "a wrong command line is refused" {

@@ -68,6 +68,11 @@ pub fn Controller.new(policy: Policy, floor_count: Size) -> Controller {
 pub fn Controller.step(edit self, event: Event, now: MonotonicTime) -> Outcome {
   require if event is :floor_read(floor, _) { floor < @floors.size }
 
+  // The other claims say nothing of a step that crashes or hangs, which would leave nobody on
+  // guard.
+  claim never panics
+  claim terminates
+
   claim @policy == old @policy and @floors.size == (old @floors).size
 
   // The valve is told to close when a warning runs out, and never before.

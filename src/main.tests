@@ -25,6 +25,7 @@ House is Peers {
     match request.peer {
       "meter" => {
         rate = if @tap_is_on and not @valve_is_closed { 8 } else { 0 }
+        expect request.header("cache-control") == "no-cache"  // A cached answer isn't fresh.
         @meter_requests += 1
         FakeResponse { body: "\{\"liters_per_minute\": {rate}}", delay_ms: @meter_delay.ms() }
       }
@@ -115,6 +116,8 @@ test "a valve that only says that it closed is asked until the flow stops" {
     expect says(guard, "SHUTTING OFF: water ran for over 2m", within: 153s)
     wait(1m)
     expect Peers.close_requests >= 12 and not guard.stdout().contains("WATER OFF")
+    guard.type_text("status\n")
+    expect says(guard, "Status: shutoff UNCONFIRMED.")
     Peers.valve_is_jammed = false
     expect says(guard, "WATER OFF", within: 8s)
   })
@@ -127,6 +130,10 @@ test "a silent meter can't confirm a shutoff, and the stop says so" {
     burst_pipe()
     wait(1m)
     expect Peers.valve_is_closed and Peers.close_requests >= 5
+    expect says(
+      guard,
+      "SILENT: the meter gives no readings (it took too long). No shutoff can be confirmed.",
+    )
     expect stop(guard) == (3, unconfirmed_stop)
   })
 }
@@ -323,6 +330,40 @@ test "devices that hang delay neither a warning nor the retries" {
     expect says(guard, "WARNING", within: 2.2s) and says(guard, "SHUTTING OFF", within: 30.5s)
     wait(30s)
     expect guard.stdout().count("Asked the valve to close, but it took too long.") == 6
+  })
+}
+
+test "a valve that hangs for longer than --retry is asked again meanwhile" {
+  with_guard("--timeout 12s", guard => {
+    set_peer("valve", :stall)
+    burst_pipe()
+    expect says(guard, "SHUTTING OFF", within: 33s)
+
+    // The requests go out after 0, 5, 10 and 15 s, and each is given up 12 s later.
+    wait(30s)
+    expect guard.stdout().count("Asked the valve to close, but it took too long.") == 4
+  })
+}
+
+test "a longer --timeout lets a slow floor sensor warn" {
+  with_guard("--timeout 5s", guard => {
+    set_peer("cellar", :slow(3s))
+    burst_pipe()
+    expect says(guard, "WARNING: wet floor at cellar", within: 6s)
+  })
+}
+
+test "a missed reading passes neither for a dry floor nor for a break in the flow" {
+  with_guard(guard => {
+    burst_pipe()
+    expect says(guard, "WARNING")
+    guard.type_text("cancel\n")
+    wait(30s)
+    for name in ["meter", "cellar"] { set_peer(name, :down) }
+    wait(30s)
+    for name in ["meter", "cellar"] { set_peer(name, :ok) }
+    expect says(guard, "WARNING: water ran for over 2m", within: 63s)
+    expect guard.stdout().count("WARNING: wet floor") == 1
   })
 }
 

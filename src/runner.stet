@@ -61,6 +61,14 @@ pub fn run(home: Home, signals: sockets.SignalQueue) -> Controller {
 fn control(home: Home, close_valve: fn(MonotonicTime)) -> Controller {
   claim last Controller.step(latest, _, _) returned _ and result == latest
 
+  // An event reaches the controller unchanged, and none is made up.
+  claim before Controller.step(_, event, _) {
+    last next_input returned input and match input {
+      :event(sent) | :answered(_, sent) => event == sent
+      :missed(_, _) | :status | :stop => event is :tick
+    }
+  }
+
   words = Wording { policy: home.policy, floor_names: home.floors.map(floor => floor.name) }
   var state = Controller(home.policy, home.floors.size), silence = Silence()
   say("Watching the meter and {home.floors.size.with_noun("floor sensor")}.")

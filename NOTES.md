@@ -12,7 +12,8 @@ SPEC.md leaves these open. Each has the answer that the program gives today.
 - **What follows a confirmed shutoff?** It stays in force until the owner types `reset`. Any flow
   before that makes it unconfirmed again, and the valve is told to close with no new warning.
 - **What if nothing flows, but the valve never accepted a request?** The water counts as off, and
-  the requests go on until one is accepted, since a drip can be too slow for the meter.
+  the requests go on until one is accepted, since a drip can be too slow for the meter. A `reset`
+  is allowed meanwhile, and ends them.
 - **Should a shutoff outlast a restart?** It doesn't. Nothing is saved, so after a restart a leak
   has to be noticed again, and gets a new warning.
 - **Is a stop with an unconfirmed shutoff "clean"?** It's orderly and says so, but exits with 3.
@@ -39,3 +40,5 @@ SPEC.md leaves these open. Each has the answer that the program gives today.
 - A sensor is silent after three missed readings in a row. A late, failed or garbled answer is a miss.
 - Changing the machine's date moves no countdown. Time that the machine spends asleep isn't counted.
 - A stop doesn't wait for commands that are still unread.
+- A stop lets a request to the valve finish, but the last line is about the moment of the stop. So
+  it can say that the valve may still be open just after the valve is said to have accepted.

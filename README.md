@@ -40,19 +40,42 @@ A sensor that misses three readings in a row is reported as `SILENT`, and again 
 
 ## What's proved
 These hold of the decisions in src/controller.stet, for every state, event and time. Their exact
-wording is in src/promises.stet.
-- A shutoff begins when a warning has run out, and never otherwise. A warning is announced and lasts
-  its full time. Only a cancel, a shutoff or, for flow, a snooze ends it sooner.
+wording is there and in src/promises.stet.
+- A shutoff begins when a warning has run out, and never otherwise. It's announced once, with the
+  sensor whose warning ran out first.
+- A warning is announced and lasts its full time. Only a cancel, a shutoff or, for flow, a snooze
+  ends it sooner. After "Canceled", it takes a whole new warning to shut the water off.
 - Outside a shutoff, a wet reading starts a warning whatever the snooze, unless you canceled that
   floor's warning less than `--recheck` ago and it hasn't read dry since.
 - Outside a shutoff, water that has run too long starts a warning as soon as no snooze is in force.
 - The water counts as off only after a reading of no flow that was asked for after the shutoff
-  began, and only until one shows flow. While it isn't off, a request to close falls due every
-  `--retry`, and nothing that the valve or the owner says ends that.
+  began, and only until one shows flow. You're then told, and a request to close is due at once.
+- A request to close falls due every `--retry`, until the water is off and the valve has accepted
+  one. Only a `reset` ends them sooner, and that's refused while the water isn't off.
+- Each notice of a warning, a cancel, a snooze, a shutoff or a reset is given once when it's true,
+  and never otherwise.
+- No decision crashes or hangs, given a floor that exists.
+
+These hold of the code around them, in src/runner.stet, src/ending.stet and src/main.stet.
+- A meter reading is dated from before it was asked for, however late the answer comes.
+- A reading goes into the controller's queue unchanged, and what comes out is what's decided on. A
+  missed reading counts only as time passing. The valve is reported to have accepted a request just
+  when the call to it succeeded.
+- At a stop, the exit code is 3 and the last line says `STILL UNCONFIRMED` just when the last
+  decision left a shutoff unconfirmed. Otherwise the code is 0. After a confirmed shutoff, the line
+  says that the water is off if the valve had accepted a request, and else that it may still be
+  open. It also says if a warning was running.
 
 ## What's only tested
-Everything around those decisions: reading the devices and commands, giving up on slow answers,
-looking at the countdowns at least four times a second, sending the requests, retrying a valve that
-never accepted one when nothing flows, reporting silent sensors, the wording, and stopping, with its
-last line and exit code. src/main.tests runs the whole program against a fake house, with network
+- **Devices:** calling the right address, understanding its answer, and giving up on a slow one.
+- **Tasks:** that the queue delivers, that no device, input or stuck output holds up the rest, that
+  the countdowns are looked at often and by the right clock, and that a request which falls due is
+  sent.
+- **You:** reading options, commands and signals, and reporting silent sensors and the `status`.
+- **Output:** the words and order of notices, and printing them. The stop's proof ends where the
+  last line is handed over for printing and the exit code is returned to `main`.
+
+src/main.tests runs the whole program against a fake house, with slow devices, races and network
 faults. test/run.py runs it with real sockets, signals, a paused terminal and floods of input.
+
+That a reading or a notice names a floor that exists is checked at run time.

@@ -58,9 +58,9 @@ wording is there and in src/promises.stet.
 
 These hold of the code around them, in src/runner.stet, src/ending.stet and src/main.stet.
 - A meter reading is dated from before it was asked for, however late the answer comes.
-- A reading goes into the controller's queue unchanged, and what comes out is what's decided on. A
-  missed reading counts only as time passing. The valve is reported to have accepted a request just
-  when the call to it succeeded.
+- No reading is changed or made up on its way into the controller's queue or out of it, and a missed
+  one counts only as time passing. The valve is reported to have accepted a request just when the
+  call to it succeeded.
 - At a stop, the exit code is 3 and the last line says `STILL UNCONFIRMED` just when the last
   decision left a shutoff unconfirmed. Otherwise the code is 0. After a confirmed shutoff, the line
   says that the water is off if the valve had accepted a request, and else that it may still be
@@ -68,9 +68,9 @@ These hold of the code around them, in src/runner.stet, src/ending.stet and src/
 
 ## What's only tested
 - **Devices:** calling the right address, understanding its answer, and giving up on a slow one.
-- **Tasks:** that the queue delivers, that no device, input or stuck output holds up the rest, that
-  the countdowns are looked at often and by the right clock, and that a request which falls due is
-  sent.
+- **Tasks:** that every reading is passed on, the queue itself, that each decision starts from the
+  one before, that the countdowns are looked at often and by the right clock, that a request which
+  falls due is sent, and that no device, input or stuck output holds up the rest.
 - **You:** reading options, commands and signals, and reporting silent sensors and the `status`.
 - **Output:** the words and order of notices, and printing them. The stop's proof ends where the
   last line is handed over for printing and the exit code is returned to `main`.

@@ -491,3 +491,12 @@ test "a stop lets a request to the valve finish" {
     expect guard.stdout().contains("Asked the valve to close, and it accepted.")
   })
 }
+
+test "a request that's accepted only after the stop doesn't change the last line" {
+  with_guard("--timeout 5s", guard => {
+    set_peer("valve", :slow(4s))
+    Peers.wet_floors.add("kitchen")
+    expect says(guard, "WATER OFF", within: 36s) and stop(guard) == (0, unheard_stop)
+    expect guard.stdout().contains("Asked the valve to close, and it accepted.")
+  })
+}

@@ -30,9 +30,12 @@ class Device(http.server.BaseHTTPRequestHandler):
         self.answer({"state": "closed"})
 
     def answer(self, value):
+        body = json.dumps(value).encode()
         self.send_response(200)
+        if self.protocol_version == "HTTP/1.1":  # HTTP/1.0 ends a body by hanging up.
+            self.send_header("content-length", len(body))
         self.end_headers()
-        self.wfile.write(json.dumps(value).encode())
+        self.wfile.write(body)
 
     def log_message(self, *_):
         pass
@@ -41,9 +44,10 @@ class Device(http.server.BaseHTTPRequestHandler):
 class House(http.server.ThreadingHTTPServer):
     """Its water runs until the valve has been asked `requests_needed` times."""
     request_queue_size = 512
+    device = Device
 
     def __init__(self, requests_needed):
-        super().__init__(("127.0.0.1", 0), Device)
+        super().__init__(("127.0.0.1", 0), self.device)
         self.requests_needed, self.requests, self.is_closed = requests_needed, 0, False
         threading.Thread(target=self.serve_forever, daemon=True).start()
 
@@ -58,6 +62,14 @@ class House(http.server.ThreadingHTTPServer):
         command += "--warning 1s --poll 500ms --timeout 1s --retry 300ms".split()
         guards.append(subprocess.Popen(command, stdin=stdin, stdout=stdout, text=True))
         return guards[-1]
+
+
+class SmallHub(House):
+    """Like many small devices, it serves one connection at a time, until the caller hangs up."""
+    process_request = http.server.HTTPServer.process_request
+
+    class device(Device):
+        protocol_version = "HTTP/1.1"
 
 
 def read_until(guard, text):
@@ -82,6 +94,17 @@ def a_large_house_with_a_sticky_valve():
     assert house.is_closed
     assert stop(guard) == 0
     read_until(guard, "No shutoff is unconfirmed: the water is off.")
+
+
+def a_hub_that_serves_one_connection_at_a_time():
+    for floors in [["wet"], ["dry", "wet", "dry2"]]:
+        hub = SmallHub(requests_needed=1)
+        guard = hub.start_guard(floors)
+        for line in guard.stdout:
+            assert "SILENT" not in line and "too long" not in line, line
+            if "WATER OFF" in line:
+                break
+        assert hub.is_closed and stop(guard) == 0
 
 
 def a_stop_with_a_jammed_valve():
@@ -128,6 +151,7 @@ signal.signal(signal.SIGALRM, give_up)
 try:
     for story in [
         a_large_house_with_a_sticky_valve,
+        a_hub_that_serves_one_connection_at_a_time,
         a_stop_with_a_jammed_valve,
         a_flood_of_input_and_output_that_nobody_reads,
         a_paused_terminal,

@@ -35,6 +35,7 @@ no input at all it still guards, but nothing can be canceled.
 | Floor sensor | `GET` | `{"wet": false}` |
 | Valve | `POST {"state":"closed"}` | Any 2xx, which is never taken to mean that it closed |
 
+Each request has a connection of its own, so one small device can serve several of these.
 A sensor that misses three readings in a row is reported as `SILENT`, and again when it's back.
 [NOTES.md](NOTES.md) has the finer rules, and the questions that the spec leaves open.
 

@@ -22,7 +22,10 @@ pub type Device { api: web.Client }
 
 // Each call is tried once, and given up after `timeout`.
 pub fn Device.new(address: Url, timeout: Duration) -> Device {
-  Device { api: web.Client { site: web.site(address), timeout } }
+  // A small device may serve one connection at a time, so one that was kept open between readings
+  // would shut out the valve's.
+  network = web.Network { reuse: :never }
+  Device { api: web.Client { site: web.site(address), timeout, network } }
 }
 
 pub fn Device.is_flowing(self) -> Bool {

@@ -367,6 +367,20 @@ test "a missed reading passes neither for a dry floor nor for a break in the flo
   })
 }
 
+test "water that was last seen running warns again after a cancel, though the meter is silent" {
+  with_guard(guard => {
+    Peers.tap_is_on = true
+    expect says(guard, "WARNING", within: 123s)
+    set_peer("meter", :down)
+    wait(10s)
+    expect reply_to(guard, "cancel") == ["Canceled: the water may run for another 2m."]
+    wait(119s)
+    expect guard.stdout().count("WARNING") == 1
+    expect becomes_true(2s, () => guard.stdout().count("WARNING") == 2)
+    expect becomes_true(31s, () => Peers.valve_is_closed)
+  })
+}
+
 // ## Starting and stopping
 
 test "each signal stops it cleanly, even while a device hangs" {

@@ -99,6 +99,11 @@ pub fn Controller.step(edit self, event: Event, now: MonotonicTime) -> Outcome {
   claim promises.flow_is_timed(old self, self, event, now)
   claim promises.long_flow_warns(old self, self, event, now)
 
+  // Water that was last seen running is never forgotten, whatever the owner types.
+  claim if old @flow.running_since is not none and event is not :meter_read(false, _) {
+    @flow.running_since is not none or @shutoff is not none
+  }
+
   // Only a fresh reading shows that the water is off.
   claim promises.off_needs_fresh_reading(old self, self, event, now, result)
 

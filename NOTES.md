@@ -5,7 +5,8 @@ SPEC.md leaves these open. Each has the answer that the program gives today.
 
 - **What if the floor is still wet after a cancel?** That sensor is excused until it reads dry, or
   for `--recheck` at most, and then warns again. Other sensors aren't excused.
-- **What if the water is still running after a cancel?** It gets a whole new `--max-flow`.
+- **What if the water is still running after a cancel?** It gets a whole new `--max-flow`, counted
+  from the cancel.
 - **Does a warning end if the floor dries, or the water stops?** No. Only the owner ends one.
 - **What does a snooze do to a flow warning that has begun?** It withdraws it. If the water has run
   too long when the snooze ends, a whole new countdown starts then. Snoozed time counts as running.
@@ -36,7 +37,8 @@ SPEC.md leaves these open. Each has the answer that the program gives today.
   until the shutoff is confirmed.
 - A new snooze replaces the one before it, even if it's shorter.
 - Running water is timed from the first reading that shows it, until one that shows none. So if the
-  meter goes silent while water runs, the warning still comes. Otherwise silence starts no warning.
+  meter goes silent while water runs, the warning still comes, and comes again after each cancel.
+  Otherwise silence starts no warning.
 - A sensor is silent after three missed readings in a row. A late, failed or garbled answer is a miss.
 - Changing the machine's date moves no countdown. Time that the machine spends asleep isn't counted.
 - A stop doesn't wait for commands that are still unread.

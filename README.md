@@ -49,6 +49,7 @@ wording is there and in src/promises.stet.
 - Outside a shutoff, a wet reading starts a warning whatever the snooze, unless you canceled that
   floor's warning less than `--recheck` ago and it hasn't read dry since.
 - Outside a shutoff, water that has run too long starts a warning as soon as no snooze is in force.
+  It's timed until a reading shows no flow, and a cancel of its warning only starts the time over.
 - The water counts as off only after a reading of no flow that was asked for after the shutoff
   began, and only until one shows flow. You're then told, and a request to close is due at once.
 - A request to close falls due every `--retry`, until the water is off and the valve has accepted

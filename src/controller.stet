@@ -4,11 +4,13 @@ import ./flow { FlowAlarm }
 import ./promises
 import ./shutoff { Shutoff }
 
+pub type Length = Duration where it > 0s, "has to be longer than 0s"
+
 pub data Policy {
-  max_flow: Duration,  // how long water may run without a break
-  warning: Duration,   // how long the owner has to cancel
-  recheck: Duration,   // how long a cancel excuses a floor that stays wet
-  retry: Duration,     // the time between requests to the valve
+  max_flow: Length,  // how long water may run without a break
+  warning: Length,   // how long the owner has to cancel
+  recheck: Length,   // how long a cancel excuses a floor that stays wet
+  retry: Length,     // the time between requests to the valve
 }
 
 // A floor is known by its position on the command line.
@@ -189,7 +191,7 @@ fn Controller.cancel(edit self, now: MonotonicTime, edit notices: List<Notice>) 
   for (sensor, _) in warnings { notices.push(:canceled(sensor)) }
 
   @floors = @floors.map(alarm => alarm.canceled(now + @policy.recheck))
-  if @flow.warning_ends is not none { @flow.clear() }
+  @flow.cancel(now)
 }
 
 fn Controller.resume(edit self, now: MonotonicTime, edit notices: List<Notice>) {

@@ -119,8 +119,15 @@ test "canceling a flow warning gives the water a whole new allowance" {
   var controller = running_too_long()
   expect controller.step(:cancel, at(31m)) == says([:canceled(:meter)])
   _ = controller.meter(true, 32m)
-  expect controller.meter(true, 62m) == says([])
-  expect controller.meter(true, 63m) == says([:warning(:meter)])
+  expect controller.meter(true, 61m) == says([])
+  expect controller.meter(true, 61m + 1us) == says([:warning(:meter)])
+}
+
+test "a cancel doesn't start timing water that has stopped" {
+  var controller = running_too_long()
+  _ = controller.meter(false, 31m)
+  expect controller.step(:cancel, at(31m)) == says([:canceled(:meter)])
+  expect controller.step(:tick, at(2h)) == says([])
 }
 
 test "a flow warning that begins just as a floor's is canceled is told last, and stands" {

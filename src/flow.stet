@@ -1,7 +1,7 @@
 // The alarm for water that runs too long.
 
 pub type FlowAlarm {
-  // When the first reading of the present stretch of flow arrived.
+  // When the present stretch of flow was first read, or its warning was last canceled.
   pub readonly running_since: MonotonicTime? = none,
   pub readonly warning_ends: MonotonicTime? = none,
   pub readonly snoozed_until: MonotonicTime? = none,
@@ -33,6 +33,13 @@ pub fn FlowAlarm.snooze(edit self, until: MonotonicTime) {
 }
 
 pub fn FlowAlarm.end_snooze(edit self) { @snoozed_until = none }
+
+// Ends a warning, and gives water that's still running a whole new allowance from now.
+pub fn FlowAlarm.cancel(edit self, now: MonotonicTime) {
+  if @warning_ends is none { return }
+  @warning_ends = none
+  if @running_since is not none { @running_since = now }
+}
 
 // Ends a warning, and times the water afresh from its next reading.
 pub fn FlowAlarm.clear(edit self) {

@@ -3,7 +3,7 @@ import cli
 import client
 import settings
 import sockets
-import ./controller { Controller, Policy }
+import ./controller { Controller, Length, Policy }
 import ./devices { Device }
 import ./output { Backlog, Output }
 import ./runner { Floor, Home }
@@ -28,8 +28,6 @@ Options is cli.Cli {
   valve as "--valve URL"
   floors as "--floor NAME URL"
 }
-
-type Length = Duration where it > 0s, "has to be longer than 0s"
 
 fn device(option: Literal, address: cli.Setting, timeout: Duration) -> Device {
   problem = cli.invalid("leakguard", "{option} needs an address such as http://10.0.0.5/state")

@@ -99,7 +99,8 @@ pub spec fn wet_floor_warns(
   }
 }
 
-// Only a reading of no flow, a cancel of the flow's own warning or a shutoff stops the clock.
+// Only a reading of no flow or a shutoff stops the clock, and only a cancel of the flow's own
+// warning starts it again from zero.
 pub spec fn flow_is_timed(
   was: Controller,
   next: Controller,
@@ -110,7 +111,8 @@ pub spec fn flow_is_timed(
   match event {
     :meter_read(true, _) => next.flow.running_since == (was.flow.running_since else now)
     :meter_read(false, _) => next.flow.running_since is none
-    :cancel if was.flow.warning_ends is not none => next.flow.running_since is none
+    :cancel if was.flow.warning_ends is not none and was.flow.running_since is not none =>
+      next.flow.running_since == now
     else => next.flow.running_since == was.flow.running_since
   }
 }

@@ -5,6 +5,7 @@ import server/scenarios {
   FakeResponse, HostProcess, PeerRequest, Peers, becomes_true, peer_address, run_command, set_peer,
   start_command, wait,
 }
+import ./commands
 
 with scenarios
 
@@ -287,6 +288,18 @@ test "neither a slip nor the end of input stops a shutoff" {
     guard.close_input()
     expect says(guard, "Input has ended.") and guard.stdout().count("You can type `cancel`") == 3
     expect says(guard, "WATER OFF", within: 34s)
+  })
+}
+
+test "a line that goes on and on isn't kept, and the next one is obeyed" {
+  with_guard(guard => {
+    burst_pipe()
+    expect says(guard, "WARNING")
+
+    // Only a program that kept all of this could tell that it's a command.
+    expect reply_to(guard, " ".repeat(200_000) + "cancel") == [commands.help]
+    expect reply_to(guard, "cancel")
+      == ["Canceled: cellar will warn again if it's still wet in 15m."]
   })
 }
 

@@ -41,6 +41,7 @@ SPEC.md leaves these open. Each has the answer that the program gives today.
   Otherwise silence starts no warning.
 - A sensor is silent after three missed readings in a row. A late, failed or garbled answer is a miss.
 - Changing the machine's date moves no countdown. Time that the machine spends asleep isn't counted.
+- A line of input over 4,096 bytes is no command, and gets the help.
 - A stop doesn't wait for commands that are still unread.
 - A stop lets a request to the valve finish, but the last line is about the moment of the stop. So
   it can say that the valve may still be open just after the valve is said to have accepted.

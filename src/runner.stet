@@ -1,12 +1,12 @@
 // The tasks. One owns the Controller and waits only for its inbox. Each sensor and each request to
 // the valve has another, so that none of them can delay the rest.
-import io
 import queue
 import sockets
 import tasks
 import ./commands
 import ./controller { Controller, Event, Policy, Sensor }
 import ./devices { Device, Fault }
+import ./keyboard { Keyboard }
 import ./output { say }
 import ./silence { Silence }
 import ./wording { Wording }
@@ -113,18 +113,22 @@ fn listen(home: Home, signals: sockets.SignalQueue) {
 }
 
 fn hear_owner() {
-  io.each_stdin_line(line => {
-    obey(line.utf8_lossy())
-
-    // The other tasks get a turn after each line. Otherwise a flood of commands would refill the
-    // inbox whenever it had room, and neither a reading nor a stop would ever get in.
-    if tasks.sleep(0s) is not :woke { fail io.error("standard input", :canceled) }
-  }) catch e {
+  obey_each_line() catch e {
     if not tasks.is_canceled() { say("Commands can't be read: {e.unquoted()}.") }
   }
 
   if not tasks.is_canceled() {
     say("Input has ended. Still watching, but nothing can be canceled.")
+  }
+}
+
+fn obey_each_line() {
+  var keys = Keyboard()
+  while keys.next() is some(typed) {
+    match typed {
+      :line(line) => obey(line)
+      :too_long => say(commands.help)
+    }
   }
 }
 

@@ -1,7 +1,9 @@
 #!/usr/bin/env python3
 """Runs the built program, $PROGRAM, with real sockets, pipes, terminals and signals."""
+import fcntl
 import http.server
 import json
+import multiprocessing
 import os
 import pty
 import signal
@@ -54,13 +56,13 @@ class House(http.server.ThreadingHTTPServer):
     def handle_error(self, *_):
         pass  # The program hangs up on readings that are under way when it stops.
 
-    def start_guard(self, floors, stdin=subprocess.DEVNULL, stdout=subprocess.PIPE):
+    def start_guard(self, floors, stdin=subprocess.DEVNULL, stdout=subprocess.PIPE, **how):
         url = f"http://127.0.0.1:{self.server_port}"
         command = [os.environ["PROGRAM"], "--meter", f"{url}/meter", "--valve", f"{url}/valve"]
         for floor in floors:
             command += ["--floor", floor, f"{url}/{floor}"]
         command += "--warning 1s --poll 500ms --timeout 1s --retry 300ms".split()
-        guards.append(subprocess.Popen(command, stdin=stdin, stdout=stdout, text=True))
+        guards.append(subprocess.Popen(command, stdin=stdin, stdout=stdout, text=True, **how))
         return guards[-1]
 
 
@@ -70,6 +72,34 @@ class SmallHub(House):
 
     class device(Device):
         protocol_version = "HTTP/1.1"
+
+
+class Job:
+    """A guard in a terminal's background, as after `&`. This process plays the shell."""
+
+    def __init__(self):
+        self.keys, self.terminal = pty.openpty()
+        os.setsid()
+        fcntl.ioctl(self.terminal, termios.TIOCSCTTY)
+        self.house = House(requests_needed=10**9)
+        self.guard = self.house.start_guard(["wet"], stdin=self.terminal, preexec_fn=os.setpgrp)
+        signal.signal(signal.SIGHUP, signal.SIG_IGN)  # The terminal closes before this ends.
+        signal.signal(signal.SIGTTOU, signal.SIG_IGN)  # A shell may take the terminal back.
+        read_until(self.guard, "SHUTTING OFF")
+
+    def is_frozen(self):
+        return os.waitid(os.P_PID, self.guard.pid, os.WSTOPPED | os.WNOHANG) is not None
+
+    def keeps_trying(self):
+        requests = self.house.requests
+        while self.house.requests < requests + 2:
+            assert not self.is_frozen(), "the terminal froze it"
+            time.sleep(0.05)
+
+    def leaves_the_shells_input_alone(self):
+        os.write(self.keys, b"ls\n")
+        self.keeps_trying()
+        assert os.read(self.terminal, 100) == b"ls\n"
 
 
 def read_until(guard, text):
@@ -134,6 +164,12 @@ def a_paused_terminal():
     assert stop(guard) == 3
 
 
+def a_job_in_the_background():
+    job = Job()
+    job.leaves_the_shells_input_alone()
+    assert stop(job.guard) == 3
+
+
 def a_closed_pipe():
     house = House(requests_needed=10**9)
     guard = house.start_guard(["wet"])
@@ -146,19 +182,28 @@ def give_up(*_):
     raise TimeoutError("the story took too long")
 
 
-guards = []
-signal.signal(signal.SIGALRM, give_up)
-try:
-    for story in [
-        a_large_house_with_a_sticky_valve,
-        a_hub_that_serves_one_connection_at_a_time,
-        a_stop_with_a_jammed_valve,
-        a_flood_of_input_and_output_that_nobody_reads,
-        a_paused_terminal,
-        a_closed_pipe,
-    ]:
-        signal.alarm(40)
+def play(story):
+    signal.signal(signal.SIGALRM, give_up)
+    signal.alarm(40)
+    try:
         story()
-finally:
-    for started in guards:
-        started.kill()
+    finally:
+        for started in guards:
+            started.kill()
+
+
+guards = []
+for story in [
+    a_large_house_with_a_sticky_valve,
+    a_hub_that_serves_one_connection_at_a_time,
+    a_stop_with_a_jammed_valve,
+    a_flood_of_input_and_output_that_nobody_reads,
+    a_paused_terminal,
+    a_job_in_the_background,
+    a_closed_pipe,
+]:
+    # Each story has a process of its own, since a shell has to lead a new session.
+    player = multiprocessing.get_context("fork").Process(target=play, args=[story])
+    player.start()
+    player.join()
+    assert player.exitcode == 0, story.__name__

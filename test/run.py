@@ -101,6 +101,23 @@ class Job:
         self.keeps_trying()
         assert os.read(self.terminal, 100) == b"ls\n"
 
+    def obeys_after_fg(self):
+        os.tcsetpgrp(self.terminal, self.guard.pid)
+        os.write(self.keys, b"status\n")
+        read_until(self.guard, "Status: shutoff UNCONFIRMED")
+
+    def loses_the_terminal(self):
+        """As when the script that started it ends."""
+        os.tcsetpgrp(self.terminal, os.getpgrp())
+        self.keeps_trying()
+
+    def gets_ctrl_z_and_bg(self):
+        os.write(self.keys, b"\x1a")
+        wait_for(self.is_frozen)
+        os.tcsetpgrp(self.terminal, os.getpgrp())
+        time.sleep(0.3)  # `bg` is being typed.
+        self.guard.send_signal(signal.SIGCONT)
+
 
 def read_until(guard, text):
     assert any(text in line for line in guard.stdout), f"it never said {text}"
@@ -167,6 +184,11 @@ def a_paused_terminal():
 def a_job_in_the_background():
     job = Job()
     job.leaves_the_shells_input_alone()
+    for goes_to_the_background in [job.gets_ctrl_z_and_bg, job.loses_the_terminal]:
+        job.obeys_after_fg()
+        goes_to_the_background()
+        job.leaves_the_shells_input_alone()
+    job.obeys_after_fg()
     assert stop(job.guard) == 3
 
 

@@ -23,10 +23,11 @@ device gets 2 s to answer, and the valve is asked again every 5 s. `--help` list
 Ctrl-C, SIGTERM or SIGHUP stops it, and its last line says whether a shutoff is still unconfirmed.
 It exits with 3 if one is, and otherwise with 0. A wrong command line gives 2.
 
-**Don't put it in a terminal's background with a bare `&`.** The shell freezes a background job that
-reads the terminal, and a frozen guard guards nothing. Use tmux, or give it other input:
-`mkfifo commands`, add `<> commands &` to the line above, and later `echo cancel > commands`. With
-no input at all it still guards, but nothing can be canceled.
+In a terminal's background it goes on guarding, and takes commands again after `fg`. **Ctrl-Z
+freezes it until you type `bg` or `fg`,** and a frozen guard guards nothing. To keep it running after
+you log out, use tmux, or `nohup` with other input: `mkfifo commands`, add `<> commands &` to the
+line above, and later `echo cancel > commands`. With no input at all it still guards, but nothing can
+be canceled.
 
 ## Devices
 | Device | Request | Answer |

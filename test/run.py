@@ -85,6 +85,7 @@ class Job:
         self.guard = self.house.start_guard(["wet"], stdin=self.terminal, preexec_fn=os.setpgrp)
         signal.signal(signal.SIGHUP, signal.SIG_IGN)  # The terminal closes before this ends.
         signal.signal(signal.SIGTTOU, signal.SIG_IGN)  # A shell may take the terminal back.
+        read_until(self.guard, "In the background. Still watching, but type `fg`")
         read_until(self.guard, "SHUTTING OFF")
 
     def is_frozen(self):
@@ -98,6 +99,7 @@ class Job:
 
     def leaves_the_shells_input_alone(self):
         os.write(self.keys, b"ls\n")
+        self.guard.send_signal(signal.SIGCONT)  # After a `bg`, the next line may be there already.
         self.keeps_trying()
         assert os.read(self.terminal, 100) == b"ls\n"
 
@@ -105,18 +107,16 @@ class Job:
         os.tcsetpgrp(self.terminal, self.guard.pid)
         os.write(self.keys, b"status\n")
         read_until(self.guard, "Status: shutoff UNCONFIRMED")
+        self.keeps_trying()
 
     def loses_the_terminal(self):
         """As when the script that started it ends."""
         os.tcsetpgrp(self.terminal, os.getpgrp())
-        self.keeps_trying()
 
-    def gets_ctrl_z_and_bg(self):
+    def gets_ctrl_z(self):
         os.write(self.keys, b"\x1a")
         wait_for(self.is_frozen)
         os.tcsetpgrp(self.terminal, os.getpgrp())
-        time.sleep(0.3)  # `bg` is being typed.
-        self.guard.send_signal(signal.SIGCONT)
 
 
 def read_until(guard, text):
@@ -184,7 +184,7 @@ def a_paused_terminal():
 def a_job_in_the_background():
     job = Job()
     job.leaves_the_shells_input_alone()
-    for goes_to_the_background in [job.gets_ctrl_z_and_bg, job.loses_the_terminal]:
+    for goes_to_the_background in [job.gets_ctrl_z, job.loses_the_terminal]:
         job.obeys_after_fg()
         goes_to_the_background()
         job.leaves_the_shells_input_alone()

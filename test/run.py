@@ -200,6 +200,15 @@ def a_closed_pipe():
     assert stop(guard) == 3
 
 
+def ctrl_c_ends_the_tee_that_it_prints_to():
+    house = House(requests_needed=10**9)
+    guard = house.start_guard(["wet"], stderr=subprocess.PIPE)
+    read_until(guard, "SHUTTING OFF")
+    guard.stdout.close()
+    assert stop(guard, signal.SIGINT) == 3
+    assert "STILL UNCONFIRMED" in guard.stderr.read()
+
+
 def give_up(*_):
     raise TimeoutError("the story took too long")
 
@@ -223,6 +232,7 @@ for story in [
     a_paused_terminal,
     a_job_in_the_background,
     a_closed_pipe,
+    ctrl_c_ends_the_tee_that_it_prints_to,
 ]:
     # Each story has a process of its own, since a shell has to lead a new session.
     player = multiprocessing.get_context("fork").Process(target=play, args=[story])

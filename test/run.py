@@ -209,6 +209,31 @@ def ctrl_c_ends_the_tee_that_it_prints_to():
     assert "STILL UNCONFIRMED" in guard.stderr.read()
 
 
+def broken_outputs():
+    yield os.open("/dev/full", os.O_WRONLY)
+    yield os.open(os.devnull, os.O_RDONLY)
+    for reader, writer in [os.pipe(), pty.openpty()]:
+        os.close(reader)
+        yield writer
+
+
+def every_line_gets_out_however_the_output_breaks():
+    for output in broken_outputs():
+        guard = House(requests_needed=1).start_guard(["wet"], stdout=output, stderr=subprocess.PIPE)
+        for text in ["Watching", "WARNING", "SHUTTING OFF", "WATER OFF"]:
+            assert any(text in line for line in guard.stderr), text
+        assert stop(guard) == 0 and "the water is off" in guard.stderr.read()
+
+
+def broken_output_and_a_paused_terminal():
+    house = House(requests_needed=10**9)
+    _, terminal = pty.openpty()
+    termios.tcflow(terminal, termios.TCOOFF)
+    guard = house.start_guard(["wet"], stdout=next(broken_outputs()), stderr=terminal)
+    wait_for(lambda: house.requests >= 3)
+    assert stop(guard) == 3
+
+
 def give_up(*_):
     raise TimeoutError("the story took too long")
 
@@ -233,6 +258,8 @@ for story in [
     a_job_in_the_background,
     a_closed_pipe,
     ctrl_c_ends_the_tee_that_it_prints_to,
+    every_line_gets_out_however_the_output_breaks,
+    broken_output_and_a_paused_terminal,
 ]:
     # Each story has a process of its own, since a shell has to lead a new session.
     player = multiprocessing.get_context("fork").Process(target=play, args=[story])

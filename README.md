@@ -21,7 +21,8 @@ device gets 2 s to answer, and the valve is asked again every 5 s. `--help` list
 | `status` | see the warnings, the snooze and any silent sensors |
 
 Ctrl-C, SIGTERM or SIGHUP stops it, and its last line says whether a shutoff is still unconfirmed.
-It exits with 3 if one is, and otherwise with 0. A wrong command line gives 2.
+It exits with 3 if one is, and otherwise with 0. A wrong command line gives 2. Lines that
+can't be printed, as on a full disk, go to standard error.
 
 In a terminal's background it goes on guarding, and takes commands again after `fg`. **Ctrl-Z
 freezes it until you type `bg` or `fg`,** and a frozen guard guards nothing. To keep it running after

@@ -1,6 +1,8 @@
 // Lines for the owner. They wait here for a task of their own to print them, so that output which
 // nobody reads, such as a paused terminal or a full pipe, can't hold up a shutoff.
+import exec
 import io
+import net
 import tasks
 
 // A reader that falls further behind than this loses the oldest lines.
@@ -55,10 +57,20 @@ pub fn print_during<R>(work: fn() -> R) -> R {
 }
 
 fn print_until_closed() {
+  var errors: net.ConnId? = none
   while changed.wait_for_item(next_text) is :ok(text) and not text.is_empty() {
-    // The house still has to be guarded when there's nobody to tell.
-    io.write_stdout(text) catch _ {}
+    io.write_stdout(text) catch _ {
+      if errors is none { errors = open_standard_error() }
+
+      // The house still has to be guarded when there's nobody to tell.
+      if errors is some(stream) { _ = Net.write(stream, text) }
+    }
   }
+}
+
+// Unlike an ordinary print, a write to this doesn't hold up the other tasks.
+fn open_standard_error() -> net.ConnId? {
+  if Exec.standard_stream(:error) is :ok(stream) { stream } else { none }
 }
 
 // Returns none while there's nothing to print yet, and an empty text when there never will be.

@@ -1,3 +1,4 @@
+import exec
 import tasks
 
 shared type Screen { shown: Text = "", is_broken: Bool = false }
@@ -30,6 +31,7 @@ test "every line is printed, including the last" {
 
 test "the work goes on when its output is broken" {
   Stdout.is_broken = true
+  for _ in 0..2 { Exec.standard_stream.answer_next(:failed(:closed)) }  // So is standard error.
   expect print_during(say_two_lines) == 7
 }
 

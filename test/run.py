@@ -201,12 +201,19 @@ def a_closed_pipe():
 
 
 def ctrl_c_ends_the_tee_that_it_prints_to():
-    house = House(requests_needed=10**9)
-    guard = house.start_guard(["wet"], stderr=subprocess.PIPE)
-    read_until(guard, "SHUTTING OFF")
-    guard.stdout.close()
-    assert stop(guard, signal.SIGINT) == 3
-    assert "STILL UNCONFIRMED" in guard.stderr.read()
+    # Usually tee is still there to be sent the last line, and then ends without reading it.
+    for tee_ends_first in [True, False]:
+        screen, terminal = pty.openpty()
+        guard = House(requests_needed=10**9).start_guard(["wet"], stderr=terminal)
+        read_until(guard, "SHUTTING OFF")
+        if tee_ends_first:
+            guard.stdout.close()
+        assert stop(guard, signal.SIGINT) == 3
+        os.write(terminal, b"$ ")
+        shown = b""
+        while not shown.endswith(b"$ "):
+            shown += os.read(screen, 4096)
+        assert shown.count(b"STILL UNCONFIRMED") == 1, shown
 
 
 def broken_outputs():

@@ -22,7 +22,8 @@ device gets 2 s to answer, and the valve is asked again every 5 s. `--help` list
 
 Ctrl-C, SIGTERM or SIGHUP stops it, and its last line says whether a shutoff is still unconfirmed.
 It exits with 3 if one is, and otherwise with 0. A wrong command line gives 2. Lines that
-can't be printed, as on a full disk, go to standard error.
+can't be printed, as on a full disk, go to standard error. If you've redirected the output at a
+terminal, the last line is shown there as well. For a log that has it too, use `| tee -i log`.
 
 In a terminal's background it goes on guarding, and takes commands again after `fg`. **Ctrl-Z
 freezes it until you type `bg` or `fg`,** and a frozen guard guards nothing. To keep it running after

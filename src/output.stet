@@ -4,6 +4,7 @@ import exec
 import io
 import net
 import tasks
+import unix
 
 // A reader that falls further behind than this loses the oldest lines.
 const max_waiting = 1000
@@ -59,13 +60,24 @@ pub fn print_during<R>(work: fn() -> R) -> R {
 fn print_until_closed() {
   var errors: net.ConnId? = none
   while changed.wait_for_item(next_text) is :ok(text) and not text.is_empty() {
-    io.write_stdout(text) catch _ {
-      if errors is none { errors = open_standard_error() }
+    // Ctrl-C also ends a reader such as tee, which may be sent the last lines and never show them.
+    may_be_lost = Output.is_closed() and is_redirected_from_terminal()
+    if print(text) and not may_be_lost { continue }
 
-      // The house still has to be guarded when there's nobody to tell.
-      if errors is some(stream) { _ = Net.write(stream, text) }
-    }
+    // If this fails too, the house still has to be guarded.
+    if errors is none { errors = open_standard_error() }
+    if errors is some(stream) { _ = Net.write(stream, text) }
   }
+}
+
+// Returns whether it was written.
+fn print(text: Str) -> Bool {
+  io.write_stdout(text) catch _ { return false }
+  true
+}
+
+fn is_redirected_from_terminal() -> Bool {
+  Terminal.is_terminal(:error) and not Terminal.is_terminal(:output)
 }
 
 // Unlike an ordinary print, a write to this doesn't hold up the other tasks.

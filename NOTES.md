@@ -14,10 +14,17 @@ SPEC.md leaves these open. Each has the answer that the program gives today.
   before that makes it unconfirmed again, and the valve is told to close with no new warning.
 - **What if nothing flows, but the valve never accepted a request?** The water counts as off, and
   the requests go on until one is accepted, since a drip can be too slow for the meter. A `reset`
-  is allowed meanwhile, and ends them.
+  is allowed meanwhile, and ends them, though one that's under way may still close the valve.
+  `status` says only that the water is off.
 - **Should a shutoff outlast a restart?** It doesn't. Nothing is saved, so after a restart a leak
   has to be noticed again, and gets a new warning.
 - **Is a stop with an unconfirmed shutoff "clean"?** It's orderly and says so, but exits with 3.
+- **Should the valve be checked before it's needed?** It isn't, since its only request closes it. A
+  wrong address or a dead valve shows only once a shutoff has begun.
+- **Is the water still off if the meter goes silent after a confirmed shutoff?** Yes. The silence is
+  reported, but the valve isn't asked again, and `status` and a stop say that the water is off.
+- **Should Ctrl-Z be refused?** It isn't. It freezes the controller, even during a shutoff, and says
+  nothing of that. Ctrl-D ends the commands for good, and says so.
 
 ## What must always hold
 1. My water is never shut off without a full warning that I could have canceled.
@@ -43,5 +50,8 @@ SPEC.md leaves these open. Each has the answer that the program gives today.
 - Changing the machine's date moves no countdown. Time that the machine spends asleep isn't counted.
 - A line of input over 4,096 bytes is no command, and gets the help.
 - A stop doesn't wait for commands that are still unread.
-- A stop lets a request to the valve finish, but the last line is about the moment of the stop. So
-  it can say that the valve may still be open just after the valve is said to have accepted.
+- A stop lets a request to the valve finish, which can take `--timeout`, and a second Ctrl-C doesn't
+  hurry it. The last line comes after that, but is about the moment of the stop. So it can say that
+  the valve may still be open just after the valve is said to have accepted.
+- A reader of the output that falls 1,000 lines behind loses the oldest, and is told how many. After
+  a stop, the last lines wait 2 s for it.

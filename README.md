@@ -63,9 +63,9 @@ wording is there and in src/promises.stet.
 
 These hold of the code around them, in src/runner.stet, src/ending.stet and src/main.stet.
 - A meter reading is dated from before it was asked for, however late the answer comes.
-- No reading is changed or made up on its way into the controller's queue or out of it, and a missed
-  one counts only as time passing. The valve is reported to have accepted a request just when the
-  call to it succeeded.
+- A sensor's task passes on only the readings that it took, unchanged, and a missed one counts only
+  as time passing. A valve's task passes on an acceptance just when its call succeeded. The queue
+  that carries these to the controller is only tested.
 - At a stop, the exit code is 3 and the last line says `STILL UNCONFIRMED` just when the last
   decision left a shutoff unconfirmed. Otherwise the code is 0. After a confirmed shutoff, the line
   says that the water is off if the valve had accepted a request, and else that it may still be
@@ -73,14 +73,16 @@ These hold of the code around them, in src/runner.stet, src/ending.stet and src/
 
 ## What's only tested
 - **Devices:** calling the right address, understanding its answer, and giving up on a slow one.
-- **Tasks:** that every reading is passed on, the queue itself, that each decision starts from the
-  one before, that the countdowns are looked at often and by the right clock, that a request which
-  falls due is sent, and that no device, input or stuck output holds up the rest.
+- **Tasks:** that every reading reaches the controller and nothing else passes for one, that each
+  decision starts from the one before, that the countdowns are looked at often and by the right
+  clock, that the valve is asked just when a request falls due, and that no device, input or stuck
+  output holds up the rest.
 - **You:** reading options, commands and signals, and reporting silent sensors and the `status`.
 - **Output:** the words and order of notices, and printing them. The stop's proof ends where the
   last line is handed over for printing and the exit code is returned to `main`.
 
 src/main.tests runs the whole program against a fake house, with slow devices, races and network
-faults. test/run.py runs it with real sockets, signals, a paused terminal and floods of input.
+faults. test/run.py runs it with real sockets, signals, job control, stuck or broken output and
+floods of input.
 
 That a reading or a notice names a floor that exists is checked at run time.

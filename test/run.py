@@ -2,68 +2,14 @@
 """Runs the built program, $PROGRAM, with real sockets, pipes, terminals and signals."""
 import fcntl
 import http.server
-import json
-import multiprocessing
 import os
 import pty
 import signal
 import subprocess
 import termios
-import threading
 import time
 
-
-class Device(http.server.BaseHTTPRequestHandler):
-    def do_GET(self):
-        house = self.server
-        if self.path == "/meter":
-            self.answer({"liters_per_minute": 0 if house.is_closed else 8})
-        elif self.path == "/hung":
-            time.sleep(5)
-        else:
-            self.answer({"wet": self.path == "/wet"})
-
-    def do_POST(self):
-        house = self.server
-        body = self.rfile.read(int(self.headers["content-length"]))
-        assert (self.path, json.loads(body)) == ("/valve", {"state": "closed"})
-        house.requests += 1
-        house.is_closed = house.requests >= house.requests_needed
-        self.answer({"state": "closed"})
-
-    def answer(self, value):
-        body = json.dumps(value).encode()
-        self.send_response(200)
-        if self.protocol_version == "HTTP/1.1":  # HTTP/1.0 ends a body by hanging up.
-            self.send_header("content-length", len(body))
-        self.end_headers()
-        self.wfile.write(body)
-
-    def log_message(self, *_):
-        pass
-
-
-class House(http.server.ThreadingHTTPServer):
-    """Its water runs until the valve has been asked `requests_needed` times."""
-    request_queue_size = 512
-    device = Device
-
-    def __init__(self, requests_needed):
-        super().__init__(("127.0.0.1", 0), self.device)
-        self.requests_needed, self.requests, self.is_closed = requests_needed, 0, False
-        threading.Thread(target=self.serve_forever, daemon=True).start()
-
-    def handle_error(self, *_):
-        pass  # The program hangs up on readings that are under way when it stops.
-
-    def start_guard(self, floors, stdin=subprocess.DEVNULL, stdout=subprocess.PIPE, **how):
-        url = f"http://127.0.0.1:{self.server_port}"
-        command = [os.environ["PROGRAM"], "--meter", f"{url}/meter", "--valve", f"{url}/valve"]
-        for floor in floors:
-            command += ["--floor", floor, f"{url}/{floor}"]
-        command += "--warning 1s --poll 500ms --timeout 1s --retry 300ms".split()
-        guards.append(subprocess.Popen(command, stdin=stdin, stdout=stdout, text=True, **how))
-        return guards[-1]
+from house import Device, House, play_each, read_until, stop, wait_for
 
 
 class SmallHub(House):
@@ -117,20 +63,6 @@ class Job:
         os.write(self.keys, b"\x1a")
         wait_for(self.is_frozen)
         os.tcsetpgrp(self.terminal, os.getpgrp())
-
-
-def read_until(guard, text):
-    assert any(text in line for line in guard.stdout), f"it never said {text}"
-
-
-def wait_for(condition):
-    while not condition():
-        time.sleep(0.05)
-
-
-def stop(guard, how=signal.SIGTERM):
-    guard.send_signal(how)
-    return guard.wait(10)
 
 
 def a_large_house_with_a_sticky_valve():
@@ -241,22 +173,7 @@ def broken_output_and_a_paused_terminal():
     assert stop(guard) == 3
 
 
-def give_up(*_):
-    raise TimeoutError("the story took too long")
-
-
-def play(story):
-    signal.signal(signal.SIGALRM, give_up)
-    signal.alarm(40)
-    try:
-        story()
-    finally:
-        for started in guards:
-            started.kill()
-
-
-guards = []
-for story in [
+play_each([
     a_large_house_with_a_sticky_valve,
     a_hub_that_serves_one_connection_at_a_time,
     a_stop_with_a_jammed_valve,
@@ -267,9 +184,4 @@ for story in [
     ctrl_c_ends_the_tee_that_it_prints_to,
     every_line_gets_out_however_the_output_breaks,
     broken_output_and_a_paused_terminal,
-]:
-    # Each story has a process of its own, since a shell has to lead a new session.
-    player = multiprocessing.get_context("fork").Process(target=play, args=[story])
-    player.start()
-    player.join()
-    assert player.exitcode == 0, story.__name__
+])

@@ -19,7 +19,7 @@ class Device(http.server.BaseHTTPRequestHandler):
         elif self.path == "/hung":
             time.sleep(5)
         else:
-            self.answer({"wet": self.path == "/wet"})
+            self.answer({"wet": self.path[1:] in house.wet_floors})
 
     def do_POST(self):
         house = self.server
@@ -45,6 +45,8 @@ class House(http.server.ThreadingHTTPServer):
     """Its water runs until the valve has been asked `requests_needed` times."""
     request_queue_size = 512
     device = Device
+    options = "--warning 1s --poll 500ms --timeout 1s --retry 300ms"
+    wet_floors = ["wet"]
 
     def __init__(self, requests_needed):
         super().__init__(("127.0.0.1", 0), self.device)
@@ -59,9 +61,21 @@ class House(http.server.ThreadingHTTPServer):
         command = [os.environ["PROGRAM"], "--meter", f"{url}/meter", "--valve", f"{url}/valve"]
         for floor in floors:
             command += ["--floor", floor, f"{url}/{floor}"]
-        command += "--warning 1s --poll 500ms --timeout 1s --retry 300ms".split()
+        command += self.options.split()
         guards.append(subprocess.Popen(command, stdin=stdin, stdout=stdout, text=True, **how))
         return guards[-1]
+
+
+class TwoFloors(House):
+    """Its kitchen is wet, and its water never stops."""
+    options = "--warning 2s --poll 100ms --retry 1s --timeout 500ms"
+    wet_floors = ["kitchen"]
+
+    def __init__(self):
+        super().__init__(requests_needed=10**9)
+
+    def start_guard(self, **how):
+        return super().start_guard(["kitchen", "cellar"], **how)
 
 
 def read_until(guard, text):

@@ -1,0 +1,80 @@
+#!/usr/bin/env python3
+"""Presses stray keys at a real terminal, while the built program, $PROGRAM, guards a house."""
+import fcntl
+import os
+import pty
+import signal
+import termios
+import threading
+import time
+
+from house import TwoFloors, play_each
+
+CTRL_C, CTRL_Z = b"\x03", b"\x1a"
+IGNORED = {
+    CTRL_Z: "Ctrl-Z is ignored: still watching. Ctrl-C stops it.",
+}
+
+
+class Owner:
+    """Sits at a terminal that has a guard in its foreground. This process plays the shell."""
+
+    def __init__(self, house):
+        self.keys, self.terminal = pty.openpty()
+        os.setsid()
+        fcntl.ioctl(self.terminal, termios.TIOCSCTTY)
+        self.guard = house.start_guard(stdin=self.terminal, preexec_fn=os.setpgrp)
+        os.tcsetpgrp(self.terminal, self.guard.pid)
+        signal.signal(signal.SIGHUP, signal.SIG_IGN)  # The terminal closes before this ends.
+        self.lines = []
+        threading.Thread(target=self.read_lines, daemon=True).start()
+        self.sees("Watching")
+        self.began = time.monotonic()
+
+    def read_lines(self):
+        for line in self.guard.stdout:
+            self.lines.append(line)
+
+    def count(self, text):
+        return sum(text in line for line in self.lines)
+
+    def sees(self, text, times=1):
+        while self.count(text) < times:
+            change = os.waitid(
+                os.P_PID, self.guard.pid, os.WSTOPPED | os.WEXITED | os.WNOHANG | os.WNOWAIT
+            )
+            assert not change or change.si_code != os.CLD_STOPPED, "the terminal froze it"
+            time.sleep(0.01)
+        assert self.count(text) == times, self.lines
+
+    def types(self, keys):
+        os.write(self.keys, keys)
+
+    def waits_until(self, seconds):
+        time.sleep(max(0, self.began + seconds - time.monotonic()))
+
+    def stops_it(self):
+        self.types(CTRL_C)
+        self.sees("Stopped.")
+        return self.guard.wait(10)
+
+
+def ctrl_z_during_a_warning():
+    house = TwoFloors()
+    owner = Owner(house)
+    owner.waits_until(1)
+    owner.types(CTRL_Z)
+    owner.sees(IGNORED[CTRL_Z])
+    assert house.requests == 0
+    for request in [1, 2, 3]:
+        owner.sees("Asked the valve to close, and it accepted.", times=request)
+        assert house.requests == request
+    owner.types(b"status\n")
+    owner.sees("Status: shutoff UNCONFIRMED.")
+    assert owner.stops_it() == 3
+    owner.sees("STILL UNCONFIRMED")
+
+
+play_each([
+    ctrl_z_during_a_warning,
+])

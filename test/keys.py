@@ -8,7 +8,7 @@ import termios
 import threading
 import time
 
-from house import TwoFloors, play_each
+from house import Device, TwoFloors, play_each
 
 CTRL_C, CTRL_Z = b"\x03", b"\x1a"
 IGNORED = {
@@ -75,6 +75,56 @@ def ctrl_z_during_a_warning():
     owner.sees("STILL UNCONFIRMED")
 
 
+def stray_keys_in_every_state():
+    """Each key is answered once, and the next command and the next step both still come."""
+    house = TwoFloors()
+    house.wet_floors = []
+    owner = Owner(house)
+
+    def fumbles(command, answer):
+        for key, line in IGNORED.items():
+            for _ in range(2):
+                before = owner.count(line)
+                owner.types(key)
+                owner.sees(line, times=before + 1)
+        owner.types(command + b"\n")
+        owner.sees(answer)
+
+    fumbles(b"snooze 2h", "Flow alarms are snoozed")
+    fumbles(b"resume", "The snooze is ended.")
+    house.wet_floors = ["kitchen"]
+    owner.sees("WARNING: wet floor at kitchen")
+    fumbles(b"cancel", "Canceled: kitchen")
+    house.wet_floors = ["cellar"]
+    owner.sees("SHUTTING OFF: wet floor at cellar")
+    house.wet_floors = []
+    fumbles(b"reset", "Can't reset")
+    house.requests_needed = 0
+    owner.sees("WATER OFF")
+    fumbles(b"reset", "Reset: watching for leaks again.")
+    fumbles(b"status", "Status: watching")
+    assert owner.stops_it() == 0
+
+
+def ctrl_z_while_a_stop_waits_for_the_valve():
+    class HungValve(TwoFloors):
+        options = "--warning 100ms --timeout 2s"
+
+        class device(Device):
+            def do_POST(self):
+                time.sleep(5)
+
+    owner = Owner(HungValve())
+    owner.sees("SHUTTING OFF")
+    owner.types(CTRL_C)
+    time.sleep(0.3)
+    owner.types(CTRL_Z)
+    owner.sees("STILL UNCONFIRMED")
+    assert owner.guard.wait(10) == 3
+
+
 play_each([
     ctrl_z_during_a_warning,
+    stray_keys_in_every_state,
+    ctrl_z_while_a_stop_waits_for_the_valve,
 ])

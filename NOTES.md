@@ -23,8 +23,6 @@ SPEC.md leaves these open. Each has the answer that the program gives today.
   wrong address or a dead valve shows only once a shutoff has begun.
 - **Is the water still off if the meter goes silent after a confirmed shutoff?** Yes. The silence is
   reported, but the valve isn't asked again, and `status` and a stop say that the water is off.
-- **Should Ctrl-Z be refused?** It isn't. It freezes the controller, even during a shutoff, and says
-  nothing of that. Ctrl-D ends the commands for good, and says so.
 
 ## What must always hold
 1. My water is never shut off without a full warning that I could have canceled.
@@ -35,6 +33,7 @@ SPEC.md leaves these open. Each has the answer that the program gives today.
    controller keeps trying, whatever the valve says.
 6. A device that hangs, a flood of input or a screen that nobody reads never holds up the rest.
 7. When I stop the controller, it tells me truthfully whether a shutoff is unconfirmed.
+8. Ctrl-Z neither stops the guarding, nor takes away my chance to cancel.
 
 ## Other rules
 - A reading is fresh if the meter was asked for it after the shutoff began.
@@ -49,6 +48,7 @@ SPEC.md leaves these open. Each has the answer that the program gives today.
 - A sensor is silent after three missed readings in a row. A late, failed or garbled answer is a miss.
 - Changing the machine's date moves no countdown. Time that the machine spends asleep isn't counted.
 - A line of input over 4,096 bytes is no command, and gets the help.
+- Once a stop has begun, Ctrl-Z is ignored with no line, since "still watching" would be untrue.
 - A stop doesn't wait for commands that are still unread.
 - A stop lets a request to the valve finish, which can take `--timeout`, and a second Ctrl-C doesn't
   hurry it. The last line comes after that, but is about the moment of the stop. So it can say that

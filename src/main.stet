@@ -71,7 +71,7 @@ fn main() -> u8 {
 
   // The pool is quiet because its log lines would block if nobody read them.
   with Output = Backlog(), Http = client.new_pool(quiet: true) {
-    sockets.receive_signals([:int, :term, :hup], signals => {
+    sockets.receive_signals([:int, :term, :hup, :tstp], signals => {
       output.print_during(() => guard(home, signals))
     })
   }

@@ -108,8 +108,20 @@ fn listen(home: Home, signals: sockets.SignalQueue) {
     () => poll(home, :meter),
     () => tasks.each_index(home.floors.size, floor => poll(home, :floor(floor))),
     hear_owner,
-    () => if signals.next() is not none { post(:stop) },
+    () => hear_signals(signals),
   )
+}
+
+fn hear_signals(signals: sockets.SignalQueue) {
+  // Ctrl-Z is never taken for a stop.
+  claim before post(_) {
+    last sockets.SignalQueue.next returned signal and signal is not some(:tstp)
+  }
+
+  while signals.next() is some(signal) {
+    if signal is not :tstp { return post(:stop) }
+    say("Ctrl-Z is ignored: still watching. Ctrl-C stops it.")
+  }
 }
 
 fn hear_owner() {

@@ -59,8 +59,8 @@ class Job:
         """As when the script that started it ends."""
         os.tcsetpgrp(self.terminal, os.getpgrp())
 
-    def gets_ctrl_z(self):
-        os.write(self.keys, b"\x1a")
+    def gets_sigstop(self):
+        self.guard.send_signal(signal.SIGSTOP)
         wait_for(self.is_frozen)
         os.tcsetpgrp(self.terminal, os.getpgrp())
 
@@ -116,7 +116,7 @@ def a_paused_terminal():
 def a_job_in_the_background():
     job = Job()
     job.leaves_the_shells_input_alone()
-    for goes_to_the_background in [job.gets_ctrl_z, job.loses_the_terminal]:
+    for goes_to_the_background in [job.gets_sigstop, job.loses_the_terminal]:
         job.obeys_after_fg()
         goes_to_the_background()
         job.leaves_the_shells_input_alone()

@@ -10,7 +10,7 @@ import time
 
 from house import Device, TwoFloors, play_each
 
-CTRL_C, CTRL_Z = b"\x03", b"\x1a"
+CTRL_C, CTRL_D, CTRL_Z = b"\x03", b"\x04", b"\x1a"
 IGNORED = {
     CTRL_Z: "Ctrl-Z is ignored: still watching. Ctrl-C stops it.",
 }
@@ -75,6 +75,20 @@ def ctrl_z_during_a_warning():
     owner.sees("STILL UNCONFIRMED")
 
 
+def ctrl_d_and_then_a_cancel():
+    house = TwoFloors()
+    owner = Owner(house)
+    owner.waits_until(0.5)
+    owner.types(CTRL_D)
+    owner.waits_until(1)
+    owner.types(b"cancel\n")
+    owner.waits_until(5)
+    assert house.requests == 0, "the water was shut off"
+    assert "Ctrl-D is ignored: still taking commands. Ctrl-C stops it." in owner.lines[-2]
+    assert "Canceled: kitchen" in owner.lines[-1]
+    assert owner.count("Ctrl-D") == 1 and owner.count("Input has ended") == 0
+
+
 def stray_keys_in_every_state():
     """Each key is answered once, and the next command and the next step both still come."""
     house = TwoFloors()
@@ -125,6 +139,7 @@ def ctrl_z_while_a_stop_waits_for_the_valve():
 
 play_each([
     ctrl_z_during_a_warning,
+    ctrl_d_and_then_a_cancel,
     stray_keys_in_every_state,
     ctrl_z_while_a_stop_waits_for_the_valve,
 ])

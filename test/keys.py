@@ -4,14 +4,17 @@ import fcntl
 import os
 import pty
 import signal
+import subprocess
+import tempfile
 import termios
 import threading
 import time
 
-from house import Device, TwoFloors, play_each
+from house import Device, TwoFloors, play_each, read_until, stop, wait_for
 
 CTRL_C, CTRL_D, CTRL_Z = b"\x03", b"\x04", b"\x1a"
 IGNORED = {
+    CTRL_D: "Ctrl-D is ignored: still taking commands. Ctrl-C stops it.",
     CTRL_Z: "Ctrl-Z is ignored: still watching. Ctrl-C stops it.",
 }
 
@@ -84,7 +87,7 @@ def ctrl_d_and_then_a_cancel():
     owner.types(b"cancel\n")
     owner.waits_until(5)
     assert house.requests == 0, "the water was shut off"
-    assert "Ctrl-D is ignored: still taking commands. Ctrl-C stops it." in owner.lines[-2]
+    assert IGNORED[CTRL_D] in owner.lines[-2]
     assert "Canceled: kitchen" in owner.lines[-1]
     assert owner.count("Ctrl-D") == 1 and owner.count("Input has ended") == 0
 
@@ -120,6 +123,50 @@ def stray_keys_in_every_state():
     assert owner.stops_it() == 0
 
 
+def ctrl_d_anywhere_in_a_command():
+    house = TwoFloors()
+    house.wet_floors = []
+    owner = Owner(house)
+    command = b"status\n"
+    for at in range(len(command)):
+        for presses in [1, 2, 500]:
+            before = owner.count("Status")
+            owner.types(command[:at] + CTRL_D * presses + command[at:])
+            owner.sees("Status", times=before + 1)
+
+
+def inputs_that_really_end():
+    """Yields each input, with what ends it once the guard is running."""
+    reader, writer = os.pipe()
+    yield reader, lambda: os.close(writer)
+    yield tempfile.TemporaryFile(), lambda: None
+    yield subprocess.DEVNULL, lambda: None
+
+    keys, terminal = pty.openpty()
+    yield terminal, lambda: os.close(keys)
+
+    # Every read of this terminal looks like its end.
+    keys, terminal = pty.openpty()
+    yield terminal, lambda: subprocess.run("stty -icanon min 0".split(), stdin=terminal, check=True)
+
+
+def an_input_that_really_ends_does_so_once():
+    for source, end in inputs_that_really_end():
+        house = TwoFloors()
+        guard = house.start_guard(stdin=source)
+        read_until(guard, "Watching")
+        end()
+        wait_for(lambda: house.requests >= 1)
+        before = os.times()
+        assert stop(guard) == 3
+        after = os.times()
+
+        said = guard.stdout.read()
+        assert said.count("Input has ended") == 1 and "Ctrl-D" not in said, said
+        busy = after.children_user + after.children_system
+        assert busy - before.children_user - before.children_system < 0.5
+
+
 def ctrl_z_while_a_stop_waits_for_the_valve():
     class HungValve(TwoFloors):
         options = "--warning 100ms --timeout 2s"
@@ -141,5 +188,7 @@ play_each([
     ctrl_z_during_a_warning,
     ctrl_d_and_then_a_cancel,
     stray_keys_in_every_state,
+    ctrl_d_anywhere_in_a_command,
+    an_input_that_really_ends_does_so_once,
     ctrl_z_while_a_stop_waits_for_the_valve,
 ])

@@ -33,7 +33,7 @@ SPEC.md leaves these open. Each has the answer that the program gives today.
    controller keeps trying, whatever the valve says.
 6. A device that hangs, a flood of input or a screen that nobody reads never holds up the rest.
 7. When I stop the controller, it tells me truthfully whether a shutoff is unconfirmed.
-8. Ctrl-Z neither stops the guarding, nor takes away my chance to cancel.
+8. Neither Ctrl-Z nor Ctrl-D stops the guarding, or takes away my chance to cancel.
 
 ## Other rules
 - A reading is fresh if the meter was asked for it after the shutoff began.
@@ -48,6 +48,8 @@ SPEC.md leaves these open. Each has the answer that the program gives today.
 - A sensor is silent after three missed readings in a row. A late, failed or garbled answer is a miss.
 - Changing the machine's date moves no countdown. Time that the machine spends asleep isn't counted.
 - A line of input over 4,096 bytes is no command, and gets the help.
+- Ctrl-D keeps what's been typed of a line, and only Enter ends it. The first one after some text
+  gets no answer. The commands end, with one line, when a pipe or a file does, or the terminal goes.
 - Once a stop has begun, Ctrl-Z is ignored with no line, since "still watching" would be untrue.
 - A stop doesn't wait for commands that are still unread.
 - A stop lets a request to the valve finish, which can take `--timeout`, and a second Ctrl-C doesn't

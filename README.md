@@ -25,9 +25,9 @@ It exits with 3 if one is, and otherwise with 0. A wrong command line gives 2. L
 can't be printed, as on a full disk, go to standard error. If you've redirected the output at a
 terminal, the last line is shown there as well. For a log that has it too, use `| tee -i log`.
 
-Ctrl-Z is ignored, and it says so. **It can still be frozen,** and a frozen guard guards nothing:
-SIGSTOP does that, and so does `stty tostop` while it's in the background. Ctrl-Z can also still
-freeze a `tee` that reads it, and you then see none of its lines.
+Ctrl-Z and Ctrl-D are ignored, and it says so. **It can still be frozen,** and a frozen guard guards
+nothing: SIGSTOP does that, and so does `stty tostop` while it's in the background. Ctrl-Z can also
+still freeze a `tee` that reads it, and you then see none of its lines.
 
 Started with `&`, it guards in the background, and takes commands after `fg`. To keep it running after
 you log out, use tmux, or `nohup` with other input: `mkfifo commands`, add `<> commands &` to the

@@ -43,7 +43,7 @@ pub fn Keyboard.next(edit self) -> Typed? {
 // The system freezes a program that reads a terminal from the background. So a terminal is read
 // only in the foreground, and never by a read that waits, which could outlast that.
 fn next_chunk(input: net.ConnId?) -> List<u8>? {
-  terminal = input else return io.read_stdin_chunk()
+  terminal = input else return wait_for_chunk()
   var chunk = List<u8>()
   loop {
     if is_in_background(terminal) {
@@ -54,9 +54,29 @@ fn next_chunk(input: net.ConnId?) -> List<u8>? {
     match Net.read_some(terminal, edit chunk, max_line_bytes) {
       :ok(0) => pause(look_again)
       :ok(_) => return chunk
+      :closed if takes_lines(terminal) => ignore_ctrl_d()
       :closed | :broken => return none
     }
   }
+}
+
+// Reads a pipe, a file, or a terminal that couldn't be opened for reads that never wait.
+fn wait_for_chunk() -> List<u8>? {
+  loop {
+    chunk = io.read_stdin_chunk()
+    if chunk is not none or not Terminal.is_terminal(:input) { return chunk }
+    ignore_ctrl_d()
+  }
+}
+
+// Ctrl-D reads just like the end of a terminal, but one that has gone has no modes to tell of.
+fn takes_lines(terminal: net.ConnId) -> Bool {
+  Exec.modes(terminal) is :ok(modes) and modes.has(:icanon)
+}
+
+fn ignore_ctrl_d() {
+  say("Ctrl-D is ignored: still taking commands. Ctrl-C stops it.")
+  pause(0s)  // The other tasks get a turn, as they do before each line.
 }
 
 // This is false for a terminal that doesn't control the program, and so can't freeze it.

@@ -45,10 +45,20 @@ with Peers = House {}
 
 // Water may run for two minutes, and a warning lasts for 30 seconds.
 fn with_guard(options: Str = "", story: fn(HostProcess)) {
+  with_options("--max-flow 2m --warning 30s {options}", story)
+}
+
+// The kitchen is wet from the start, so a shutoff begins just after two seconds.
+fn with_wet_kitchen(story: fn(HostProcess)) {
+  Peers.wet_floors.add("kitchen")
+  with_options("--warning 2s --poll 100ms --retry 1s --timeout 500ms", story)
+}
+
+fn with_options(options: Str, story: fn(HostProcess)) {
   devices = "--meter {peer_address("meter")} --valve {peer_address("valve")}"
   floors = ["kitchen", "cellar"].map(name => "--floor {name} {peer_address(name)}").join(" ")
   scenarios.run(main, autostart: false, () => {
-    guard = start_command("{devices} {floors} --max-flow 2m --warning 30s {options}")
+    guard = start_command("{devices} {floors} {options}")
     expect says(guard, "Watching the meter and 2 floor sensors.")
     story(guard)
   })
@@ -199,6 +209,37 @@ test "water that flows again after a confirmed shutoff is shut off again, with n
     wait(8s)
     expect guard.stdout().count("WATER OFF") == if is_mended { 2 } else { 1 }
     expect stop(guard) == if is_mended { (0, off_stop) } else { (3, unconfirmed_stop) }
+  })
+}
+
+test "a floor that gets wet during a shutoff is announced once each time, and is in the status" {
+  with_wet_kitchen(guard => {
+    cellar_is_wet = "WET: wet floor at cellar, during a shutoff."
+    wait(3s)
+    expect guard.stdout().contains("WATER OFF") and not guard.stdout().contains("WET")
+    Peers.wet_floors.add("cellar")
+    expect says(guard, cellar_is_wet, within: 200ms)
+
+    wait(1s)
+    set_peer("cellar", :status(503))
+    wait(1s)
+    set_peer("cellar", :ok)
+    wait(1s)
+    _ = Peers.wet_floors.swap_remove("cellar")
+    wait(1s)
+    expect guard.stdout().count("WET") == 1
+    Peers.wet_floors.add("cellar")
+    expect becomes_true(200ms, () => guard.stdout().count(cellar_is_wet) == 2)
+
+    wait(1s)
+    expect reply_to(guard, "status")
+      == ["Status: the water is off; wet floor at kitchen; wet floor at cellar."]
+    wait(1s)
+    guard.type_text("reset\n")
+    wait(1.9s)
+    expect guard.stdout().count("WARNING: wet floor at kitchen. Shutting off in 2s") == 2
+    expect guard.stdout().count("WARNING: wet floor at cellar. Shutting off in 2s") == 1
+    expect guard.stdout().count("WET") == 2 and Peers.close_requests == 1
   })
 }
 

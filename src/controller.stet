@@ -37,6 +37,7 @@ pub type Notice =
   | not_snoozed
   | shutting_off(Sensor)
   | too_late
+  | wet_during_shutoff(floor: Size)
   | water_off
   | flowing_again
   | was_reset
@@ -48,6 +49,7 @@ pub data Outcome { closes_valve: Bool, notices: List<Notice> }
 pub type Controller {
   pub readonly policy: Policy,
   pub readonly floors: List<FloorAlarm>,
+  pub readonly wet_floors: Set<Size> = Set(),  // those whose latest reading was wet
   pub readonly flow: FlowAlarm = FlowAlarm(),
   pub readonly shutoff: Shutoff? = none,
 }
@@ -62,6 +64,7 @@ pub fn Controller.new(policy: Policy, floor_count: Size) -> Controller {
   claim result.policy == policy and result.floors.size == floor_count and result.shutoff is none
   claim result.flow.warning_ends is none and result.flow.running_since is none
   claim result.flow.snoozed_until is none and every alarm in result.floors { alarm is :calm }
+  claim result.wet_floors.is_empty()
 
   Controller { policy, floors: List.filled(floor_count, FloorAlarm.calm) }
 }
@@ -100,6 +103,9 @@ pub fn Controller.step(edit self, event: Event, now: MonotonicTime) -> Outcome {
 
   claim promises.flow_is_timed(old self, self, event, now)
   claim promises.long_flow_warns(old self, self, event, now)
+
+  // Each floor's latest reading is remembered through anything, even a shutoff and its reset.
+  claim every floor: Size { promises.reading_is_kept(old self, self, floor, event) }
 
   // Water that was last seen running is never forgotten, whatever the owner types.
   claim if old @flow.running_since is not none and event is not :meter_read(false, _) {

@@ -99,6 +99,13 @@ pub spec fn wet_floor_warns(
   }
 }
 
+pub spec fn reading_is_kept(was: Controller, next: Controller, floor: Size, event: Event) -> Bool {
+  next.wet_floors.has(floor) == match event {
+    :floor_read(which, is_wet) if which == floor => is_wet
+    else => was.wet_floors.has(floor)
+  }
+}
+
 // Only a reading of no flow or a shutoff stops the clock, and only a cancel of the flow's own
 // warning starts it again from zero.
 pub spec fn flow_is_timed(
@@ -241,6 +248,9 @@ pub spec fn notice_is_truthful(
     :not_snoozed => event is :resume and not is_snoozed(was, now)
     :shutting_off(_) => return true  // See shutoff_is_announced, which allows for a tie.
     :too_late => event is :cancel | :snooze(_) and next.shutoff is not none
+    :wet_during_shutoff(floor) => event == :floor_read(floor, true)
+      and not was.wet_floors.has(floor)
+      and next.shutoff is not none
     :water_off => is_off(next) and not is_off(was)
     :flowing_again => is_off(was) and event is :meter_read(true, _)
     :was_reset => event is :reset and is_off(was)

@@ -20,6 +20,7 @@ pub fn Wording.notice(self, notice: Notice) -> Text {
     :not_snoozed => "There's no snooze to end."
     :shutting_off(sensor) => "SHUTTING OFF: {@cause(sensor)}, and nobody canceled."
     :too_late => "Too late: the shutoff has begun. Once the water is off, you can type `reset`."
+    :wet_during_shutoff(floor) => "WET: {@cause(:floor(floor))}, during a shutoff."
     :water_off =>
       "WATER OFF: a fresh reading shows no flow. Type `reset` before you open the valve."
     :flowing_again => "SHUTTING OFF AGAIN: water is flowing, so the shutoff is unconfirmed."

@@ -34,6 +34,7 @@ SPEC.md leaves these open. Each has the answer that the program gives today.
 6. A device that hangs, a flood of input or a screen that nobody reads never holds up the rest.
 7. When I stop the controller, it tells me truthfully whether a shutoff is unconfirmed.
 8. Neither Ctrl-Z nor Ctrl-D stops the guarding, or takes away my chance to cancel.
+9. A floor that goes from dry to wet during a shutoff is announced at once, and just once.
 
 ## Other rules
 - A reading is fresh if the meter was asked for it after the shutoff began.
@@ -41,6 +42,10 @@ SPEC.md leaves these open. Each has the answer that the program gives today.
 - A cancel or a snooze that comes just as the countdown runs out is too late.
 - During a shutoff no warnings start, and `cancel` and `snooze` are refused. `reset` is refused
   until the shutoff is confirmed.
+- `WET` is for a wet reading during a shutoff whose previous reading was dry, or that had none. That
+  one may be from before the shutoff, and a miss is no reading. It starts no countdown.
+- During a shutoff, `status` lists each floor whose latest reading is wet, in command-line order,
+  straight after its first part.
 - A new snooze replaces the one before it, even if it's shorter.
 - Running water is timed from the first reading that shows it, until one that shows none. So if the
   meter goes silent while water runs, the warning still comes, and comes again after each cancel.

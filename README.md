@@ -18,7 +18,7 @@ device gets 2 s to answer, and the valve is asked again every 5 s. `--help` list
 | `snooze 2h` | postpone flow alarms. A wet floor still warns |
 | `resume` | end a snooze early |
 | `reset` | end a confirmed shutoff, before you open the valve by hand |
-| `status` | see the warnings, the snooze and any silent sensors |
+| `status` | see the warnings, the snooze, any silent sensors and, during a shutoff, the wet floors |
 
 Ctrl-C, SIGTERM or SIGHUP stops it, and its last line says whether a shutoff is still unconfirmed.
 It exits with 3 if one is, and otherwise with 0. A wrong command line gives 2. Lines that
@@ -54,6 +54,8 @@ wording is there and in src/promises.stet.
   ends it sooner. After "Canceled", it takes a whole new warning to shut the water off.
 - Outside a shutoff, a wet reading starts a warning whatever the snooze, unless you canceled that
   floor's warning less than `--recheck` ago and it hasn't read dry since.
+- During a shutoff, a wet reading is announced at once, and just once, unless that floor's previous
+  reading was wet too. It starts no countdown, and changes neither the requests nor the confirmation.
 - Outside a shutoff, water that has run too long starts a warning as soon as no snooze is in force.
   It's timed until a reading shows no flow, and a cancel of its warning only starts the time over.
 - The water counts as off only after a reading of no flow that was asked for after the shutoff

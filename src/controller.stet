@@ -141,6 +141,11 @@ pub fn Controller.step(edit self, event: Event, now: MonotonicTime) -> Outcome {
     notices.push(:shutting_off(cause))
   }
 
+  if event is :floor_read(floor, is_wet) {
+    got_wet = @remember_reading(floor, is_wet)
+    if got_wet and @shutoff is not none { notices.push(:wet_during_shutoff(floor)) }
+  }
+
   if @shutoff is none {
     @guard(event, now, edit notices)
     if @flow.check(now, @policy.max_flow, @policy.warning) { notices.push(:warning(:meter)) }
@@ -162,6 +167,13 @@ fn Controller.begin_shutoff(edit self, now: MonotonicTime) {
   @shutoff = Shutoff(now)
   @floors = List.filled(@floors.size, FloorAlarm.calm)
   @flow.clear()
+}
+
+// Returns whether the floor is wet now, and wasn't at its previous reading, if it had one.
+fn Controller.remember_reading(edit self, floor: Size, is_wet: Bool) -> Bool {
+  was_wet = @wet_floors.has(floor)
+  if is_wet { @wet_floors.add(floor) } else { _ = @wet_floors.swap_remove(floor) }
+  is_wet and not was_wet
 }
 
 // Handles an event while there's no shutoff.

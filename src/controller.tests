@@ -195,6 +195,23 @@ test "flow after a confirmed shutoff closes the valve with no new warning" {
   expect controller.meter(true, 62s) == closes([:flowing_again])
 }
 
+test "a floor's first reading is announced if it's wet, even just as the shutoff begins" {
+  var controller = home()
+  _ = controller.step(kitchen_wet, at(0s))
+  expect controller.step(cellar_wet, at(1m))
+    == closes([:shutting_off(kitchen), :wet_during_shutoff(1)])
+  expect controller.step(each(kitchen_wet, cellar_wet), at(61s)) == says([])
+  expect controller.warnings().is_empty()
+}
+
+test "a floor whose warning was canceled is announced during a shutoff only once it has dried" {
+  var controller = home()
+  for event in [kitchen_wet, :cancel, cellar_wet] { _ = controller.step(event, at(0s)) }
+  _ = controller.step(:tick, at(1m))
+  for event in [kitchen_wet, kitchen_dry] { expect controller.step(event, at(61s)) == says([]) }
+  expect controller.step(kitchen_wet, at(62s)) == says([:wet_during_shutoff(0)])
+}
+
 test "only a confirmed shutoff can be reset, and then the floors are watched again" {
   var controller = shutting_off()
   expect controller.step(:reset, at(61s)) == says([:not_off_yet])

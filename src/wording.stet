@@ -66,6 +66,10 @@ pub fn Wording.status(self, state: Controller, silent: [Sensor], now: MonotonicT
     },
   ]
 
+  if state.shutoff is not none {
+    for floor in state.wet_floors.keys().sorted() { parts.push(@cause(:floor(floor))) }
+  }
+
   for (sensor, ends) in state.warnings() {
     parts.push("WARNING: {@cause(sensor)}, {time_left(ends, now)} left")
   }

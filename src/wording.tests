@@ -19,6 +19,7 @@ test worded {
   :shutting_off(:meter)    => "SHUTTING OFF: water ran for over 30m, and nobody canceled."
   :shutting_off(:floor(0)) => "SHUTTING OFF: wet floor at kitchen, and nobody canceled."
   :too_late                => "Too late: the shutoff has begun. Once the water is off, you can type `reset`."
+  :wet_during_shutoff(1)   => "WET: wet floor at cellar, during a shutoff."
   :water_off               => "WATER OFF: a fresh reading shows no flow. Type `reset` before you open the valve."
   :flowing_again           => "SHUTTING OFF AGAIN: water is flowing, so the shutoff is unconfirmed."
   :was_reset               => "Reset: watching for leaks again. You can open the valve."
@@ -38,9 +39,22 @@ test "the status has each warning, the flow, the snooze and the silent sensors" 
       + "flow alarms snoozed for 1h54m50s; the kitchen sensor is SILENT."
 
   _ = state.step(:resume, at(6m))
-  expect words.status(state, [], at(6m)) == "Status: shutoff UNCONFIRMED."
+  expect words.status(state, [], at(6m)) == "Status: shutoff UNCONFIRMED; wet floor at cellar."
   _ = state.step(:meter_read(false, at(7m)), at(7m))
-  expect words.status(state, [], at(7m)) == "Status: the water is off."
+  expect words.status(state, [], at(7m)) == "Status: the water is off; wet floor at cellar."
+}
+
+test "during a shutoff the wet floors come second in the status, in the command line's order" {
+  var state = Controller(policy, 2)
+  _ = state.step(:snooze(2h), at(0s))
+  for floor in [1, 0] { _ = state.step(:floor_read(floor, true), at(0s)) }
+  _ = state.step(:tick, at(1h))
+  expect words.status(state, [:floor(0)], at(1h))
+    == "Status: shutoff UNCONFIRMED; wet floor at kitchen; wet floor at cellar; "
+      + "flow alarms snoozed for 1h; the kitchen sensor is SILENT."
+
+  _ = state.step(:floor_read(1, false), at(2h))
+  expect words.status(state, [], at(2h)) == "Status: shutoff UNCONFIRMED; wet floor at kitchen."
 }
 
 test "lengths of time are written as the owner would type them" {

@@ -73,7 +73,7 @@ def ctrl_z_during_a_warning():
         owner.sees("Asked the valve to close, and it accepted.", times=request)
         assert house.requests == request
     owner.types(b"status\n")
-    owner.sees("Status: shutoff UNCONFIRMED.")
+    owner.sees("Status: shutoff UNCONFIRMED; wet floor at kitchen.")
     assert owner.stops_it() == 3
     owner.sees("STILL UNCONFIRMED")
 

@@ -98,6 +98,9 @@ const unheard_stop =
 const warning_stop =
   "Stopped. No shutoff is unconfirmed, but a WARNING was running, and the water was left on."
 
+const no_flow =
+  "NO FLOW: a fresh reading shows none, but the valve may still be open. Still asking it to close."
+
 fn burst_pipe() {
   Peers.tap_is_on = true
   Peers.wet_floors.add("cellar")
@@ -209,6 +212,58 @@ test "water that flows again after a confirmed shutoff is shut off again, with n
     wait(8s)
     expect guard.stdout().count("WATER OFF") == if is_mended { 2 } else { 1 }
     expect stop(guard) == if is_mended { (0, off_stop) } else { (3, unconfirmed_stop) }
+  })
+}
+
+test "with no flow, the water is called off only once the valve has accepted a request" {
+  with_wet_kitchen(guard => {
+    set_peer("valve", :status(503))
+    wait(2.5s)
+    expect not guard.stdout().contains("WATER OFF") and guard.stdout().contains(no_flow)
+    wait(1s)
+    expect reply_to(guard, "status")
+      == ["Status: no flow, but the valve may still be open; wet floor at kitchen."]
+
+    wait(1s)
+    set_peer("valve", :ok)
+    expect not guard.stdout().contains("WATER OFF") and says(guard, "WATER OFF", within: 1s)
+    wait(5s)
+    expect guard.stdout().count("NO FLOW") == 1 and guard.stdout().count("WATER OFF") == 1
+    expect guard.stdout().count("Asked the valve") == 4 and stop(guard) == (0, off_stop)
+  })
+}
+
+test "a reset says to check a valve that never accepted a request, and ends the requests" {
+  with_wet_kitchen(guard => {
+    set_peer("valve", :status(503))
+    wait(2.5s)
+    Peers.wet_floors.clear()
+    wait(1s)
+    expect reply_to(guard, "reset") == [
+      "Reset: watching for leaks again. The valve hasn't accepted a request, so check it by hand.",
+    ]
+    wait(5s)
+    expect guard.stdout().count("Asked the valve") == 2 and not guard.stdout().contains("WATER OFF")
+    expect stop(guard) == (0, quiet_stop)
+  })
+}
+
+test "once water flows again, the valve has to accept anew before the water is called off" {
+  with_wet_kitchen(guard => {
+    wait(3s)
+    expect guard.stdout().contains("WATER OFF")
+    set_peer("valve", :status(503))
+    wait(500ms)
+    Peers.valve_is_closed = false
+    Peers.tap_is_on = true
+    expect says(guard, "SHUTTING OFF AGAIN", within: 200ms)
+
+    wait(1.5s)
+    seen = guard.stdout().size
+    Peers.tap_is_on = false
+    wait(1s)
+    expect guard.stdout()[seen..].count(no_flow) == 1 and guard.stdout().count("WATER OFF") == 1
+    expect stop(guard) == (0, unheard_stop)
   })
 }
 

@@ -38,9 +38,11 @@ pub type Notice =
   | shutting_off(Sensor)
   | too_late
   | wet_during_shutoff(floor: Size)
+  | no_flow
   | water_off
   | flowing_again
   | was_reset
+  | was_reset_unheard
   | nothing_to_reset
   | not_off_yet
 
@@ -112,10 +114,13 @@ pub fn Controller.step(edit self, event: Event, now: MonotonicTime) -> Outcome {
     @flow.running_since is not none or @shutoff is not none
   }
 
-  // Only a fresh reading shows that the water is off.
-  claim promises.off_needs_fresh_reading(old self, self, event, now, result)
+  // Only a fresh reading confirms a shutoff.
+  claim promises.confirming_needs_fresh_reading(old self, self, event, now, result)
 
-  // The requests go on until the water is off and the valve has accepted one.
+  // Nobody is told that the water is off while the valve has refused every request.
+  claim if result.notices.has(:water_off) { @shutoff is some(current) and current.was_heard }
+
+  // The requests go on until the shutoff is confirmed and the valve has accepted one.
   claim promises.keeps_trying(old self, self, event, now, result)
   claim promises.heard_needs_acceptance(old self, self, event)
 

@@ -149,19 +149,24 @@ pub spec fn long_flow_warns(
   snooze_is_the_owners and (next.flow.warning_ends is not none or not is_flow_due(next, now))
 }
 
-spec fn is_off(state: Controller) -> Bool {
+spec fn is_confirmed(state: Controller) -> Bool {
   state.shutoff is some(shutoff) and shutoff.is_confirmed
 }
 
 spec fn flows_again(was: Controller, next: Controller) -> Bool {
-  is_off(was) and next.shutoff is not none and not is_off(next)
+  is_confirmed(was) and next.shutoff is not none and not is_confirmed(next)
 }
 
 spec fn was_heard(state: Controller) -> Bool {
   state.shutoff is some(shutoff) and shutoff.was_heard
 }
 
-pub spec fn off_needs_fresh_reading(
+// A fresh reading has shown no flow, and the valve has accepted a request.
+pub spec fn is_off(state: Controller) -> Bool { is_confirmed(state) and was_heard(state) }
+
+pub spec fn may_be_open(state: Controller) -> Bool { is_confirmed(state) and not was_heard(state) }
+
+pub spec fn confirming_needs_fresh_reading(
   was: Controller,
   next: Controller,
   event: Event,
@@ -175,13 +180,13 @@ pub spec fn off_needs_fresh_reading(
     now
   }
 
-  should_be_off = match event {
-    :meter_read(is_flowing, asked_at) => not is_flowing and (is_off(was) or asked_at > began)
-    else => is_off(was)
+  should_be_confirmed = match event {
+    :meter_read(is_flowing, asked_at) => not is_flowing and (is_confirmed(was) or asked_at > began)
+    else => is_confirmed(was)
   }
 
   shutoff.began == began
-    and is_off(next) == should_be_off
+    and is_confirmed(next) == should_be_confirmed
     and outcome.notices.has(:water_off) == (is_off(next) and not is_off(was))
 }
 
@@ -194,7 +199,7 @@ pub spec fn keeps_trying(
 ) -> Bool {
   shutoff = next.shutoff
     else return not outcome.closes_valve
-      and (was.shutoff is none or (is_off(was) and event is :reset))
+      and (was.shutoff is none or (is_confirmed(was) and event is :reset))
 
   // A shutoff that begins, or begins again, asks at once.
   due = if was.shutoff is some(earlier) and not flows_again(was, next) {
@@ -203,8 +208,7 @@ pub spec fn keeps_trying(
     now
   }
 
-  is_settled = is_off(next) and was_heard(next)
-  outcome.closes_valve == (due <= now and not is_settled)
+  outcome.closes_valve == (due <= now and not is_off(next))
     and shutoff.next_request == (if outcome.closes_valve { now + was.policy.retry } else { due })
 }
 
@@ -216,7 +220,7 @@ pub spec fn heard_needs_acceptance(was: Controller, next: Controller, event: Eve
 }
 
 pub spec fn reset_ends_shutoff(was: Controller, next: Controller, event: Event) -> Bool {
-  was.shutoff is none or (next.shutoff is none) == (event is :reset and is_off(was))
+  was.shutoff is none or (next.shutoff is none) == (event is :reset and is_confirmed(was))
 }
 
 pub spec fn answers_cancel(was: Controller, notice: Notice) -> Bool {
@@ -251,9 +255,11 @@ pub spec fn notice_is_truthful(
     :wet_during_shutoff(floor) => event == :floor_read(floor, true)
       and not was.wet_floors.has(floor)
       and next.shutoff is not none
+    :no_flow => may_be_open(next) and not may_be_open(was)
     :water_off => is_off(next) and not is_off(was)
-    :flowing_again => is_off(was) and event is :meter_read(true, _)
+    :flowing_again => is_confirmed(was) and event is :meter_read(true, _)
     :was_reset => event is :reset and is_off(was)
+    :was_reset_unheard => event is :reset and may_be_open(was)
     :nothing_to_reset => event is :reset and is_guarding(was, next)
     :not_off_yet => event is :reset and next.shutoff is not none
   }
@@ -267,11 +273,11 @@ spec fn has_warning(state: Controller) -> Bool {
 
 // This is about the words themselves, so that two lines can't be swapped.
 pub spec fn stop_is_truthful(state: Controller, line: Str, exit_code: Int) -> Bool {
-  is_unconfirmed = state.shutoff is not none and not is_off(state)
+  is_unconfirmed = state.shutoff is not none and not is_confirmed(state)
   exit_code == (if is_unconfirmed { 3 } else { 0 })
     and line.contains("STILL UNCONFIRMED") == is_unconfirmed
     and line.contains("No shutoff is unconfirmed") == (not is_unconfirmed)
-    and line.contains("the water is off") == (is_off(state) and was_heard(state))
-    and line.contains("the valve may still be open") == (is_off(state) and not was_heard(state))
+    and line.contains("the water is off") == is_off(state)
+    and line.contains("the valve may still be open") == may_be_open(state)
     and line.contains("WARNING") == has_warning(state)
 }

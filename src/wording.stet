@@ -2,6 +2,7 @@
 import time
 import ./controller { Controller, Notice, Policy, Sensor }
 import ./devices { Fault }
+import ./promises
 
 pub data Wording { policy: Policy, floor_names: List<Text> }
 
@@ -21,10 +22,13 @@ pub fn Wording.notice(self, notice: Notice) -> Text {
     :shutting_off(sensor) => "SHUTTING OFF: {@cause(sensor)}, and nobody canceled."
     :too_late => "Too late: the shutoff has begun. Once the water is off, you can type `reset`."
     :wet_during_shutoff(floor) => "WET: {@cause(:floor(floor))}, during a shutoff."
+    :no_flow => "NO FLOW: a fresh reading shows none, but the valve may still be open. Still asking it to close."
     :water_off =>
       "WATER OFF: a fresh reading shows no flow. Type `reset` before you open the valve."
     :flowing_again => "SHUTTING OFF AGAIN: water is flowing, so the shutoff is unconfirmed."
     :was_reset => "Reset: watching for leaks again. You can open the valve."
+    :was_reset_unheard =>
+      "Reset: watching for leaks again. The valve hasn't accepted a request, so check it by hand."
     :nothing_to_reset => "There's no shutoff to reset."
     :not_off_yet => "Can't reset: the shutoff is still unconfirmed."
   }
@@ -59,13 +63,7 @@ fn Wording.name(self, sensor: Sensor) -> Text {
 }
 
 pub fn Wording.status(self, state: Controller, silent: [Sensor], now: MonotonicTime) -> Text {
-  var parts: List<Text> = [
-    match state.shutoff {
-      none => "watching"
-      some(shutoff) => if shutoff.is_confirmed { "the water is off" } else { "shutoff UNCONFIRMED" }
-    },
-  ]
-
+  var parts: List<Text> = [headline(state)]
   if state.shutoff is not none {
     for floor in state.wet_floors.keys().sorted() { parts.push(@cause(:floor(floor))) }
   }
@@ -84,6 +82,17 @@ pub fn Wording.status(self, state: Controller, silent: [Sensor], now: MonotonicT
 
   for sensor in silent { parts.push("{@name(sensor)} is SILENT") }
   "Status: {parts.join("; ")}."
+}
+
+// The first part of the status.
+fn headline(state: Controller) -> Text {
+  claim result.contains("the water is off") == promises.is_off(state)
+  claim result.contains("the valve may still be open") == promises.may_be_open(state)
+
+  match state.shutoff {
+    none => "watching"
+    some(shutoff) => if shutoff.is_confirmed { "the water is off" } else { "shutoff UNCONFIRMED" }
+  }
 }
 
 fn time_left(until: MonotonicTime, now: MonotonicTime) -> Text {

@@ -12,10 +12,6 @@ SPEC.md leaves these open. Each has the answer that the program gives today.
   too long when the snooze ends, a whole new countdown starts then. Snoozed time counts as running.
 - **What follows a confirmed shutoff?** It stays in force until the owner types `reset`. Any flow
   before that makes it unconfirmed again, and the valve is told to close with no new warning.
-- **What if nothing flows, but the valve never accepted a request?** The water counts as off, and
-  the requests go on until one is accepted, since a drip can be too slow for the meter. A `reset`
-  is allowed meanwhile, and ends them, though one that's under way may still close the valve.
-  `status` says only that the water is off.
 - **Should a shutoff outlast a restart?** It doesn't. Nothing is saved, so after a restart a leak
   has to be noticed again, and gets a new warning.
 - **Is a stop with an unconfirmed shutoff "clean"?** It's orderly and says so, but exits with 3.
@@ -29,8 +25,8 @@ SPEC.md leaves these open. Each has the answer that the program gives today.
 2. If I don't cancel a warning, the valve is told to close.
 3. A wet floor warns me at once, even during a snooze.
 4. Water that runs too long warns me, and a snooze only postpones that.
-5. I'm never told that the water is off until a fresh reading shows no flow, and until then the
-   controller keeps trying, whatever the valve says.
+5. I'm told "WATER OFF" or "the water is off" only when a fresh reading has shown no flow and the
+   valve has accepted a request. Until then the controller keeps trying, whatever the valve says.
 6. A device that hangs, a flood of input or a screen that nobody reads never holds up the rest.
 7. When I stop the controller, it tells me truthfully whether a shutoff is unconfirmed.
 8. Neither Ctrl-Z nor Ctrl-D stops the guarding, or takes away my chance to cancel.
@@ -38,6 +34,11 @@ SPEC.md leaves these open. Each has the answer that the program gives today.
 
 ## Other rules
 - A reading is fresh if the meter was asked for it after the shutoff began.
+- A fresh reading of no flow confirms a shutoff. If the valve hasn't accepted a request yet, that's
+  told once as `NO FLOW`, and `status` and a stop say that the valve may still be open. The requests
+  go on, and `WATER OFF` comes once one is accepted. A `reset` is allowed meanwhile, and says to check
+  the valve by hand. It ends the requests, though one that's under way may still close the valve.
+- After `SHUTTING OFF AGAIN`, both the reading and the acceptance are needed anew.
 - Each sensor has a countdown of its own, and the first to run out starts the shutoff.
 - A cancel or a snooze that comes just as the countdown runs out is too late.
 - During a shutoff no warnings start, and `cancel` and `snooze` are refused. `reset` is refused

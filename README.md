@@ -1,7 +1,8 @@
 # leakguard
 Watches a home's flow meter and wet-floor sensors. A wet floor, or water that runs too long, starts
 a warning. Unless you cancel it, leakguard tells the main valve to close, and keeps telling it until
-a fresh reading shows no flow. It never opens the valve.
+a fresh reading shows no flow and the valve has accepted a request. Only then does it say `WATER OFF`.
+`NO FLOW` means that it has the reading alone, so the valve may still be open. It never opens the valve.
 
 Build it with `stet release -o out/leakguard`, and run it with your devices' addresses:
 
@@ -58,19 +59,25 @@ wording is there and in src/promises.stet.
   reading was wet too. It starts no countdown, and changes neither the requests nor the confirmation.
 - Outside a shutoff, water that has run too long starts a warning as soon as no snooze is in force.
   It's timed until a reading shows no flow, and a cancel of its warning only starts the time over.
-- The water counts as off only after a reading of no flow that was asked for after the shutoff
+- A shutoff is confirmed only after a reading of no flow that was asked for after the shutoff
   began, and only until one shows flow. You're then told, and a request to close is due at once.
-- A request to close falls due every `--retry`, until the water is off and the valve has accepted
-  one. Only a `reset` ends them sooner, and that's refused while the water isn't off.
+- A request to close falls due every `--retry`, until the shutoff is confirmed and the valve has
+  accepted one. Only a `reset` ends them sooner, and that's refused while the shutoff is unconfirmed.
+- `WATER OFF` is given once, when the shutoff is confirmed and the valve has accepted a request that
+  was sent since it began, or began again. With the confirmation alone, `NO FLOW` is given once, and
+  a `reset` gets the answer to check the valve.
 - Each notice of a warning, a cancel, a snooze, a shutoff or a reset is given once when it's true,
   and never otherwise.
 - No decision crashes or hangs, given a floor that exists.
 
-These hold of the code around them, in src/runner.stet, src/ending.stet and src/main.stet.
+These hold of the code around them, in src/runner.stet, src/wording.stet, src/ending.stet and
+src/main.stet.
 - A meter reading is dated from before it was asked for, however late the answer comes.
 - A sensor's task passes on only the readings that it took, unchanged, and a missed one counts only
   as time passing. A valve's task passes on an acceptance just when its call succeeded. The queue
   that carries these to the controller is only tested.
+- The first part of `status` says that the water is off just when the shutoff is confirmed and the
+  valve has accepted, and that the valve may still be open just when it's only confirmed.
 - At a stop, the exit code is 3 and the last line says `STILL UNCONFIRMED` just when the last
   decision left a shutoff unconfirmed. Otherwise the code is 0. After a confirmed shutoff, the line
   says that the water is off if the valve had accepted a request, and else that it may still be
@@ -82,7 +89,8 @@ These hold of the code around them, in src/runner.stet, src/ending.stet and src/
   decision starts from the one before, that the countdowns are looked at often and by the right
   clock, that the valve is asked just when a request falls due, and that no device, input or stuck
   output holds up the rest.
-- **You:** reading options, commands and signals, and reporting silent sensors and the `status`.
+- **You:** reading options, commands and signals, and reporting silent sensors and the rest of
+  the `status`, with its wet floors.
 - **Output:** the words and order of notices, and printing them. The stop's proof ends where the
   last line is handed over for printing and the exit code is returned to `main`.
 

@@ -251,24 +251,26 @@ fn Controller.follow_shutoff(
   edit notices: List<Notice>,
 ) {
   edit current = @shutoff else panic("there's a shutoff to follow")
-  was_confirmed = current.is_confirmed
+  earlier = current.progress()
   match event {
-    :meter_read(is_flowing, asked_at) => {
-      current.read_meter(is_flowing, asked_at, now)
-      if current.is_confirmed != was_confirmed {
-        notices.push(if was_confirmed { :flowing_again } else { :water_off })
-      }
-    }
+    :meter_read(is_flowing, asked_at) => current.read_meter(is_flowing, asked_at, now)
     :valve_accepted(sent_at) => current.note_accepted(sent_at)
     :cancel | :snooze(_) => notices.push(:too_late)
-    :resume => @resume(now, edit notices)
-    :reset if was_confirmed => {
+    :resume => return @resume(now, edit notices)
+    :reset if earlier is :unconfirmed => notices.push(:not_off_yet)
+    :reset => {
       @shutoff = none
-      notices.push(:was_reset)
+      return notices.push(if earlier is :water_off { :was_reset } else { :was_reset_unheard })
     }
-    :reset => notices.push(:not_off_yet)
     :tick | :floor_read(_, _) => {}
   }
+
+  if current.progress() == earlier { return }
+  notices.push(match current.progress() {
+    :unconfirmed => :flowing_again
+    :no_flow => :no_flow
+    :water_off => :water_off
+  })
 }
 
 fn Controller.take_request(edit self, now: MonotonicTime) -> Bool {

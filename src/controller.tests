@@ -195,6 +195,15 @@ test "flow after a confirmed shutoff closes the valve with no new warning" {
   expect controller.meter(true, 62s) == closes([:flowing_again])
 }
 
+test "an acceptance that's left over from before the water flowed again doesn't call it off" {
+  var controller = shutting_off()
+  expect controller.meter(false, 61s) == says([:no_flow])
+  _ = controller.meter(true, 62s)
+  expect controller.meter(false, 63s) == says([:no_flow])
+  expect controller.step(:valve_accepted(at(1m)), at(64s)) == says([])
+  expect controller.step(:valve_accepted(at(62s)), at(65s)) == says([:water_off])
+}
+
 test "a floor's first reading is announced if it's wet, even just as the shutoff begins" {
   var controller = home()
   _ = controller.step(kitchen_wet, at(0s))
@@ -214,9 +223,12 @@ test "a floor whose warning was canceled is announced during a shutoff only once
 
 test "only a confirmed shutoff can be reset, and then the floors are watched again" {
   var controller = shutting_off()
+  is_accepted = each(true, false)
+  if is_accepted { _ = controller.step(:valve_accepted(at(1m)), at(1m)) }
   expect controller.step(:reset, at(61s)) == says([:not_off_yet])
   _ = controller.meter(false, 62s)
-  expect controller.step(:reset, at(63s)) == says([:was_reset])
+  expect controller.step(:reset, at(63s))
+    == says([if is_accepted { :was_reset } else { :was_reset_unheard }])
   expect controller.step(:reset, at(64s)) == says([:nothing_to_reset])
   expect controller.step(kitchen_wet, at(65s)) == says([:warning(kitchen)])
 }

@@ -13,10 +13,10 @@ pub table Ending | exit_code: u8 | last_line: Str {
 pub fn Ending.new(state: Controller) -> Ending {
   claim promises.stop_is_truthful(state, result.last_line, result.exit_code)
 
-  match state.shutoff {
-    some(shutoff) if not shutoff.is_confirmed => :unconfirmed
-    some(shutoff) if not shutoff.was_heard => :valve_unheard
-    some(_) => :water_off
+  match state.shutoff?.progress() {
+    some(:unconfirmed) => :unconfirmed
+    some(:no_flow) => :valve_unheard
+    some(:water_off) => :water_off
     none if not state.warnings().is_empty() => :warning
     none => :quiet
   }

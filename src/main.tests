@@ -181,7 +181,7 @@ test "a valve that was out of reach is asked again, even though nothing flows" {
     set_peer("valve", :down)
     Peers.wet_floors.add("kitchen")
     expect says(guard, "Asked the valve to close, but it can't be reached.", within: 35s)
-    expect says(guard, "WATER OFF")
+    expect says(guard, no_flow)
     wait(1m)
     expect guard.stdout().count("Asked the valve to close") == 13
 
@@ -513,7 +513,7 @@ test "a stop says that the valve may still be open if it never accepted a reques
   with_guard(guard => {
     set_peer("valve", each(:down, :stall, :status(500), :status(302)))
     Peers.wet_floors.add("kitchen")
-    expect says(guard, "WATER OFF", within: 36s)
+    expect says(guard, no_flow, within: 36s)
     expect stop(guard) == (0, unheard_stop) and not Peers.valve_is_closed
   })
 }
@@ -619,7 +619,7 @@ test "a request that's accepted only after the stop doesn't change the last line
   with_guard("--timeout 5s", guard => {
     set_peer("valve", :slow(4s))
     Peers.wet_floors.add("kitchen")
-    expect says(guard, "WATER OFF", within: 36s) and stop(guard) == (0, unheard_stop)
+    expect says(guard, no_flow, within: 36s) and stop(guard) == (0, unheard_stop)
     expect guard.stdout().contains("Asked the valve to close, and it accepted.")
   })
 }

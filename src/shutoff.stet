@@ -9,13 +9,23 @@ pub type Shutoff {
   pub readonly was_heard: Bool = false,
 }
 
+// All that the owner is told of a shutoff goes by this.
+pub type Progress =
+  | unconfirmed
+  | no_flow  // It's confirmed, but the valve hasn't heard, and so may still be open.
+  | water_off
+
 // Begins a shutoff, whose first request is due at once.
 pub fn Shutoff.new(now: MonotonicTime) -> Shutoff { Shutoff { began: now, next_request: now } }
+
+pub fn Shutoff.progress(self) -> Progress {
+  if not @is_confirmed { :unconfirmed } else if @was_heard { :water_off } else { :no_flow }
+}
 
 // Returns whether to ask the valve to close now, and if so schedules the next request.
 pub fn Shutoff.take_request(edit self, now: MonotonicTime, retry: Duration) -> Bool {
   // A valve that hasn't heard is asked even when nothing flows, as the meter can miss a drip.
-  if (@is_confirmed and @was_heard) or now < @next_request { return false }
+  if @progress() is :water_off or now < @next_request { return false }
   @next_request = now + retry
   true
 }

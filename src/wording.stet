@@ -89,9 +89,11 @@ fn headline(state: Controller) -> Text {
   claim result.contains("the water is off") == promises.is_off(state)
   claim result.contains("the valve may still be open") == promises.may_be_open(state)
 
-  match state.shutoff {
+  match state.shutoff?.progress() {
     none => "watching"
-    some(shutoff) => if shutoff.is_confirmed { "the water is off" } else { "shutoff UNCONFIRMED" }
+    some(:unconfirmed) => "shutoff UNCONFIRMED"
+    some(:no_flow) => "no flow, but the valve may still be open"
+    some(:water_off) => "the water is off"
   }
 }
 

@@ -20,9 +20,11 @@ test worded {
   :shutting_off(:floor(0)) => "SHUTTING OFF: wet floor at kitchen, and nobody canceled."
   :too_late                => "Too late: the shutoff has begun. Once the water is off, you can type `reset`."
   :wet_during_shutoff(1)   => "WET: wet floor at cellar, during a shutoff."
+  :no_flow                 => "NO FLOW: a fresh reading shows none, but the valve may still be open. Still asking it to close."
   :water_off               => "WATER OFF: a fresh reading shows no flow. Type `reset` before you open the valve."
   :flowing_again           => "SHUTTING OFF AGAIN: water is flowing, so the shutoff is unconfirmed."
   :was_reset               => "Reset: watching for leaks again. You can open the valve."
+  :was_reset_unheard       => "Reset: watching for leaks again. The valve hasn't accepted a request, so check it by hand."
   :nothing_to_reset        => "There's no shutoff to reset."
   :not_off_yet             => "Can't reset: the shutoff is still unconfirmed."
 }
@@ -41,6 +43,9 @@ test "the status has each warning, the flow, the snooze and the silent sensors" 
   _ = state.step(:resume, at(6m))
   expect words.status(state, [], at(6m)) == "Status: shutoff UNCONFIRMED; wet floor at cellar."
   _ = state.step(:meter_read(false, at(7m)), at(7m))
+  expect words.status(state, [], at(7m))
+    == "Status: no flow, but the valve may still be open; wet floor at cellar."
+  _ = state.step(:valve_accepted(at(6m)), at(7m))
   expect words.status(state, [], at(7m)) == "Status: the water is off; wet floor at cellar."
 }
 

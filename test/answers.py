@@ -8,6 +8,7 @@ TOO_LONG = "it took too long"
 GARBLED = "its answer can't be understood"
 OK = b"HTTP/1.1 200 OK\r\n"
 SIZED = OK + b"content-length: 100\r\n\r\n"
+CHUNKED = OK + b"transfer-encoding: chunked\r\n\r\n"
 
 
 def check(reason, at_once, slowly=()):
@@ -37,6 +38,20 @@ def a_body_that_trickles_or_breaks_off():
     check(TOO_LONG, SIZED, slowly=[b" "] * 100)
 
 
+def wherever_an_answer_stalls_it_took_too_long():
+    for start in [b"", OK[:5], OK, SIZED, SIZED + b"{", CHUNKED + b"1\r\n{\r\n", OK + b"\r\n{"]:
+        check(TOO_LONG, start, slowly=[b""] * 10)
+
+
+def a_prompt_answer_that_is_damaged_is_blamed_on_its_form():
+    check(GARBLED, CHUNKED + b"1\r\n{\r\n")
+    check(GARBLED, CHUNKED + b"nonsense\r\n")
+    check(GARBLED, OK + b"content-length: 99999999\r\n\r\n")
+    check(GARBLED, OK + b"content-length: 1\r\n\r\n{")
+
+
 play_each([
     a_body_that_trickles_or_breaks_off,
+    wherever_an_answer_stalls_it_took_too_long,
+    a_prompt_answer_that_is_damaged_is_blamed_on_its_form,
 ])

@@ -52,6 +52,7 @@ SPEC.md leaves these open. Each has the answer that the program gives today.
   meter goes silent while water runs, the warning still comes, and comes again after each cancel.
   Otherwise silence starts no warning.
 - A sensor is silent after three missed readings in a row. A late, failed or garbled answer is a miss.
+  One that isn't whole within `--timeout` "took too long", however much of it came.
 - Changing the machine's date moves no countdown. Time that the machine spends asleep isn't counted.
 - A line of input over 4,096 bytes is no command, and gets the help.
 - Ctrl-D keeps what's been typed of a line, and only Enter ends it. The first one after some text

@@ -52,6 +52,7 @@ fn Device.call(self, request: web.Request) -> web.Response {
   match take @api.send("/", request) {
     :response(response) => if response.ok() { response } else { fail Fault.status(response.status) }
     :timed_out | :not_sent(:timed_out) | :canceled(_) => fail Fault.too_slow
+    :truncated(_, :timed_out | :stalled | :out_of_time) => fail Fault.too_slow
     :not_sent(_) | :invalid(_) | :lost(_) => fail Fault.unreachable
     :too_large(_, _) | :truncated(_, _) => fail Fault.garbled
   }

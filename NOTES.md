@@ -1,24 +1,9 @@
 # Notes
 
 ## Open questions
-SPEC.md leaves these open. Each has the answer that the program gives today.
-
-- **What if the floor is still wet after a cancel?** That sensor is excused until it reads dry, or
-  for `--recheck` at most, and then warns again. Other sensors aren't excused.
-- **What if the water is still running after a cancel?** It gets a whole new `--max-flow`, counted
-  from the cancel.
-- **Does a warning end if the floor dries, or the water stops?** No. Only the owner ends one.
-- **What does a snooze do to a flow warning that has begun?** It withdraws it. If the water has run
-  too long when the snooze ends, a whole new countdown starts then. Snoozed time counts as running.
-- **What follows a confirmed shutoff?** It stays in force until the owner types `reset`. Any flow
-  before that makes it unconfirmed again, and the valve is told to close with no new warning.
-- **Should a shutoff outlast a restart?** It doesn't. Nothing is saved, so after a restart a leak
-  has to be noticed again, and gets a new warning.
-- **Is a stop with an unconfirmed shutoff "clean"?** It's orderly and says so, but exits with 3.
-- **Should the valve be checked before it's needed?** It isn't, since its only request closes it. A
-  wrong address or a dead valve shows only once a shutoff has begun.
-- **Is the water still off if the meter goes silent after a confirmed shutoff?** Yes. The silence is
-  reported, but the valve isn't asked again, and `status` and a stop say that the water is off.
+- **Should the answer to a late `cancel` or `snooze` be reworded?** It ends "Once the water is off,
+  you can type `reset`", whatever the shutoff's state. That's taken as a condition, and not as the
+  report that rule 5 is about.
 
 ## What must always hold
 1. My water is never shut off without a full warning that I could have canceled.
@@ -33,12 +18,23 @@ SPEC.md leaves these open. Each has the answer that the program gives today.
 9. A floor that goes from dry to wet during a shutoff is announced at once, and just once.
 
 ## Other rules
+- A floor that's still wet after a cancel is excused until it reads dry, or for `--recheck` at most,
+  and then warns again. Other sensors aren't excused.
+- Water that's still running after a cancel gets a whole new `--max-flow`, counted from the cancel.
+- A warning doesn't end when the floor dries or the water stops. Only the owner ends one.
+- A snooze withdraws a flow warning that has begun. If the water has run too long when the snooze
+  ends, a whole new countdown starts then. Snoozed time counts as running.
+- The valve isn't checked before it's needed, since its only request closes it. A wrong address or a
+  dead valve shows only once a shutoff has begun.
 - A reading is fresh if the meter was asked for it after the shutoff began.
 - A fresh reading of no flow confirms a shutoff. If the valve hasn't accepted a request yet, that's
   told once as `NO FLOW`, and `status` and a stop say that the valve may still be open. The requests
   go on, and `WATER OFF` comes once one is accepted. A `reset` is allowed meanwhile, and says to check
   the valve by hand. It ends the requests, though one that's under way may still close the valve.
-- After `SHUTTING OFF AGAIN`, both the reading and the acceptance are needed anew.
+- A confirmed shutoff stays in force until `reset`. Any flow before that makes it unconfirmed again:
+  the valve is told to close with no new warning, and the reading and the acceptance are needed anew.
+- A meter that goes silent after a confirmed shutoff is reported, and the shutoff stays confirmed.
+- Nothing is saved, so after a restart a leak has to be noticed again, and gets a new warning.
 - Each sensor has a countdown of its own, and the first to run out starts the shutoff.
 - A cancel or a snooze that comes just as the countdown runs out is too late.
 - During a shutoff no warnings start, and `cancel` and `snooze` are refused. `reset` is refused
@@ -57,6 +53,8 @@ SPEC.md leaves these open. Each has the answer that the program gives today.
 - A line of input over 4,096 bytes is no command, and gets the help.
 - Ctrl-D keeps what's been typed of a line, and only Enter ends it. The first one after some text
   gets no answer. The commands end, with one line, when a pipe or a file does, or the terminal goes.
+- At Ctrl-Z the terminal throws away what hasn't been read: a half-typed line, or one that was
+  entered in the last 50 ms. It can be typed again.
 - Once a stop has begun, Ctrl-Z is ignored with no line, since "still watching" would be untrue.
 - A stop doesn't wait for commands that are still unread.
 - A stop lets a request to the valve finish, which can take `--timeout`, and a second Ctrl-C doesn't

@@ -44,7 +44,7 @@ be canceled.
 
 Each request has a connection of its own, so one small device can serve several of these.
 A sensor that misses three readings in a row is reported as `SILENT`, and again when it's back.
-[NOTES.md](NOTES.md) has the finer rules, and the questions that the spec leaves open.
+[NOTES.md](NOTES.md) has the finer rules, and any open question.
 
 ## What's proved
 These hold of the decisions in src/controller.stet, for every state, event and time. Their exact
@@ -76,6 +76,7 @@ src/main.stet.
 - A sensor's task passes on only the readings that it took, unchanged, and a missed one counts only
   as time passing. A valve's task passes on an acceptance just when its call succeeded. The queue
   that carries these to the controller is only tested.
+- The task that hears signals never takes Ctrl-Z for a stop. That it doesn't freeze is only tested.
 - The first part of `status` says that the water is off just when the shutoff is confirmed and the
   valve has accepted, and that the valve may still be open just when it's only confirmed.
 - At a stop, the exit code is 3 and the last line says `STILL UNCONFIRMED` just when the last
@@ -96,6 +97,7 @@ src/main.stet.
 
 src/main.tests runs the whole program against a fake house, with slow devices, races and network
 faults. test/run.py runs it with real sockets, signals, job control, stuck or broken output and
-floods of input.
+floods of input. test/keys.py presses Ctrl-Z and Ctrl-D at a real terminal, and test/answers.py sends
+answers that stall or are damaged.
 
 That a reading or a notice names a floor that exists is checked at run time.

@@ -1,9 +1,8 @@
 # Notes
 
 ## Open questions
-- **Should the answer to a late `cancel` or `snooze` be reworded?** It ends "Once the water is off,
-  you can type `reset`", whatever the shutoff's state. That's taken as a condition, and not as the
-  report that rule 5 is about.
+- **Should a bare `cancel` from the phone get words of its own?** It gets 400 and the help, like any
+  body that's no command. The help is unchanged, so it names `cancel` and not `cancel ID`.
 
 ## What must always hold
 1. My water is never shut off without a full warning that I could have canceled.
@@ -16,6 +15,11 @@
 7. When I stop the controller, it tells me truthfully whether a shutoff is unconfirmed.
 8. Neither Ctrl-Z nor Ctrl-D stops the guarding, or takes away my chance to cancel.
 9. A floor that goes from dry to wet during a shutoff is announced at once, and just once.
+10. Alerts reach me in order, and each is tried until it's delivered, 100 newer ones are waiting, or
+    the program stops.
+11. Nobody without my secret can give a command, and a cancel from my phone ends only the warning
+    that it names. The secret is never printed or sent.
+12. Neither a dead alert address nor any caller holds up a warning, the valve or a stop.
 
 ## Other rules
 - A floor that's still wet after a cancel is excused until it reads dry, or for `--recheck` at most,
@@ -38,7 +42,7 @@
 - Each sensor has a countdown of its own, and the first to run out starts the shutoff.
 - A cancel or a snooze that comes just as the countdown runs out is too late.
 - During a shutoff no warnings start, and `cancel` and `snooze` are refused. `reset` is refused
-  until the shutoff is confirmed.
+  until the shutoff is confirmed. `Too late` has the same words whatever the shutoff's state.
 - `WET` is for a wet reading during a shutoff whose previous reading was dry, or that had none. That
   one may be from before the shutoff, and a miss is no reading. It starts no countdown.
 - During a shutoff, `status` lists each floor whose latest reading is wet, in command-line order,
@@ -62,3 +66,14 @@
   the valve may still be open just after the valve is said to have accepted.
 - A reader of the output that falls 1,000 lines behind loses the oldest, and is told how many. After
   a stop, the last lines wait 2 s for it.
+- Reminders go on after `NO FLOW`. If several multiples of `--remind` pass between two looks at the
+  clock, as when it's frozen or `--remind` is under 250 ms, only the latest is said.
+- An alert's `--retry` is counted from its failure. Failures in a row are counted across alerts, and
+  the alert that's being sent is among the undelivered, so it can be dropped and still arrive.
+- The last line cuts short one wait for `--retry`, so that the last `--timeout` isn't spent waiting.
+  After that line, nothing is said about whether alerts get through.
+- `cancel ID` can be typed whenever there's `--notify`. Without it there are no ids, so it gets the
+  help. An id that's not a running warning's cancels nothing, even if that sensor has warned again.
+- A `WARNING`, a `SHUTTING OFF` or a reminder is never part of the phone's answer, even the warning
+  that a `resume` lets begin. It comes as an alert.
+- A phone's command may have blanks and a line end around it. An empty body, or two lines, gets 400.

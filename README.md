@@ -3,6 +3,7 @@ Watches a home's flow meter and wet-floor sensors. A wet floor, or water that ru
 a warning. Unless you cancel it, leakguard tells the main valve to close, and keeps telling it until
 a fresh reading shows no flow and the valve has accepted a request. Only then does it say `WATER OFF`.
 `NO FLOW` means that it has the reading alone, so the valve may still be open. It never opens the valve.
+Until `WATER OFF` or `reset`, it says `STILL TRYING` every two minutes, or every `--remind`.
 
 Build it with `stet release -o out/leakguard`, and run it with your devices' addresses:
 

@@ -11,6 +11,7 @@ pub data Policy {
   warning: Length,   // how long the owner has to cancel
   recheck: Length,   // how long a cancel excuses a floor that stays wet
   retry: Length,     // the time between requests to the valve
+  remind: Length,    // the time between reminders of a shutoff that hasn't turned the water off
 }
 
 // A floor is known by its position on the command line.
@@ -36,6 +37,7 @@ pub type Notice =
   | snooze_ended
   | not_snoozed
   | shutting_off(Sensor)
+  | still_trying(Duration)
   | too_late
   | wet_during_shutoff(floor: Size)
   | no_flow
@@ -124,6 +126,9 @@ pub fn Controller.step(edit self, event: Event, now: MonotonicTime) -> Outcome {
   claim promises.keeps_trying(old self, self, event, now, result)
   claim promises.heard_needs_acceptance(old self, self, event)
 
+  // Reminders are counted from when the shutoff began, or began again, and none is repeated.
+  claim promises.reminders_are_counted(old self, self, now)
+
   // A reset ends a confirmed shutoff, and nothing else ends any.
   claim promises.reset_ends_shutoff(old self, self, event)
 
@@ -156,6 +161,7 @@ pub fn Controller.step(edit self, event: Event, now: MonotonicTime) -> Outcome {
     if @flow.check(now, @policy.max_flow, @policy.warning) { notices.push(:warning(:meter)) }
   } else {
     @follow_shutoff(event, now, edit notices)
+    if @take_reminder(now) is some(length) { notices.push(:still_trying(length)) }
   }
 
   Outcome { closes_valve: @take_request(now), notices }
@@ -276,4 +282,9 @@ fn Controller.follow_shutoff(
 fn Controller.take_request(edit self, now: MonotonicTime) -> Bool {
   edit current = @shutoff else return false
   current.take_request(now, @policy.retry)
+}
+
+fn Controller.take_reminder(edit self, now: MonotonicTime) -> Duration? {
+  edit current = @shutoff else return none
+  current.take_reminder(now, @policy.remind)
 }

@@ -1,6 +1,6 @@
 import ./times { at }
 
-const policy = Policy { max_flow: 30m, warning: 1m, recheck: 15m, retry: 5s }
+const policy = Policy { max_flow: 30m, warning: 1m, recheck: 15m, retry: 5s, remind: 2m }
 
 const kitchen: Sensor = :floor(0)
 const cellar: Sensor = :floor(1)
@@ -231,4 +231,35 @@ test "only a confirmed shutoff can be reset, and then the floors are watched aga
     == says([if is_accepted { :was_reset } else { :was_reset_unheard }])
   expect controller.step(:reset, at(64s)) == says([:nothing_to_reset])
   expect controller.step(kitchen_wet, at(65s)) == says([:warning(kitchen)])
+}
+
+// ## Reminders
+
+test "a reminder comes at each multiple, even with no flow, until the water is off or a reset" {
+  var controller = shutting_off()
+  expect controller.step(:tick, at(3m - 1us)) == closes([])
+  expect controller.step(:tick, at(3m)) == says([:still_trying(2m)])
+  expect controller.meter(false, 3m) == says([:no_flow])
+  expect controller.step(:tick, at(5m + 200ms)) == closes([:still_trying(4m)])
+  expect controller.step(:tick, at(7m)) == closes([:still_trying(6m)])
+
+  (event, notice): (Event, Notice) =
+    each((:valve_accepted(at(7m)), :water_off), (:reset, :was_reset_unheard))
+  expect controller.step(event, at(9m)) == says([notice])
+  expect controller.step(:tick, at(1h)) == says([])
+}
+
+test "water that flows again starts the reminders over" {
+  var controller = shutting_off()
+  expect controller.meter(false, 5m) == closes([:no_flow, :still_trying(4m)])
+  expect controller.meter(true, 8m) == closes([:flowing_again])
+  expect controller.step(:tick, at(10m - 1us)) == closes([])
+  expect controller.step(:tick, at(10m)) == says([:still_trying(2m)])
+}
+
+test "a guard that was frozen gives only the latest reminder" {
+  var controller = shutting_off()
+  expect controller.step(:tick, at(62m)) == closes([:still_trying(1h)])
+  expect controller.step(:tick, at(62m)) == says([])
+  expect controller.step(:tick, at(63m)) == closes([:still_trying(62m)])
 }

@@ -21,6 +21,7 @@ data Options {
   poll: Length = 2s,                  // the time between readings of each sensor
   timeout: Length = 2s,               // how long to wait for a device to answer
   retry: Length = 5s,                 // the time between requests to close the valve
+  remind: Length = 2m,                // the time between reminders that the water isn't off yet
 } where Set.of(floors.map(floor => floor.0)).size == floors.size, "two floors have the same name"
 
 Options is cli.Cli {
@@ -37,7 +38,7 @@ fn device(option: Literal, address: cli.Setting, timeout: Duration) -> Device {
 
 fn read_home() -> Home {
   options = cli.read<Options>("leakguard")
-  Options { max_flow, warning, recheck, retry, timeout, poll, .. } = options
+  Options { max_flow, warning, recheck, retry, remind, timeout, poll, .. } = options
   Home {
     meter: device("--meter", options.meter, timeout),
     valve: device("--valve", options.valve, timeout),
@@ -45,7 +46,7 @@ fn read_home() -> Home {
       Floor { name, device: device("--floor", address, timeout) }
     }),
     poll,
-    policy: Policy { max_flow, warning, recheck, retry },
+    policy: Policy { max_flow, warning, recheck, retry, remind },
   }
 }
 

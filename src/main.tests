@@ -137,6 +137,22 @@ test "a valve that only says that it closed is asked until the flow stops" {
   })
 }
 
+test "a shutoff that drags on is brought up again at each multiple of --remind" {
+  with_guard("--remind 45s", guard => {
+    Peers.valve_is_jammed = true
+    burst_pipe()
+    expect says(guard, "SHUTTING OFF", within: 33s)
+    for length in ["45s", "1m30s"] {
+      reminder = "STILL TRYING: {length} since the shutoff began. Close the main by hand."
+      expect not says(guard, reminder, within: 44s) and says(guard, reminder, within: 1.5s)
+    }
+
+    Peers.valve_is_jammed = false
+    wait(1m)
+    expect guard.stdout().count("STILL TRYING") == 2 and stop(guard) == (0, off_stop)
+  })
+}
+
 test "a silent meter can't confirm a shutoff, and the stop says so" {
   with_guard(guard => {
     wait(5s)  // The last reading shows no flow.
@@ -533,7 +549,7 @@ test "--poll and --retry set how often the devices are asked" {
 test "the defaults are the ones that the owner is told of" {
   with Env = FakeEnv { arguments: ["--meter", "http://m", "--valve", "http://v"] } {
     home = read_home()
-    expect home.policy == Policy { max_flow: 30m, warning: 1m, recheck: 15m, retry: 5s }
+    expect home.policy == Policy { max_flow: 30m, warning: 1m, recheck: 15m, retry: 5s, remind: 2m }
     expect home.poll == 2s
   }
 }

@@ -219,6 +219,23 @@ pub spec fn heard_needs_acceptance(was: Controller, next: Controller, event: Eve
   was_heard(next) == (is_accepted or (was_heard(was) and not flows_again(was, next)))
 }
 
+// The length that the latest reminder gave, or 0s if this shutoff has had none.
+spec fn last_reminder(was: Controller, next: Controller) -> Duration {
+  if was.shutoff is some(earlier) and not flows_again(was, next) { earlier.reminded_of } else { 0s }
+}
+
+spec fn due_reminder(was: Controller, next: Controller, now: MonotonicTime) -> Duration? {
+  shutoff = next.shutoff else return none
+  elapsed = now - shutoff.began
+  is_due = not is_off(next) and elapsed >= last_reminder(was, next) + was.policy.remind
+  if is_due { elapsed.round_down(was.policy.remind) } else { none }
+}
+
+pub spec fn reminders_are_counted(was: Controller, next: Controller, now: MonotonicTime) -> Bool {
+  shutoff = next.shutoff else return true
+  shutoff.reminded_of == (due_reminder(was, next, now) else last_reminder(was, next))
+}
+
 pub spec fn reset_ends_shutoff(was: Controller, next: Controller, event: Event) -> Bool {
   was.shutoff is none or (next.shutoff is none) == (event is :reset and is_confirmed(was))
 }
@@ -251,6 +268,7 @@ pub spec fn notice_is_truthful(
     :snooze_ended => event is :resume and is_snoozed(was, now)
     :not_snoozed => event is :resume and not is_snoozed(was, now)
     :shutting_off(_) => return true  // See shutoff_is_announced, which allows for a tie.
+    :still_trying(length) => due_reminder(was, next, now) == length
     :too_late => event is :cancel | :snooze(_) and next.shutoff is not none
     :wet_during_shutoff(floor) => event == :floor_read(floor, true)
       and not was.wet_floors.has(floor)

@@ -7,6 +7,8 @@ pub type Shutoff {
   pub readonly is_confirmed: Bool = false,
   // The valve has accepted a request. That only shows that it heard, and not that it closed.
   pub readonly was_heard: Bool = false,
+  // The length that the latest reminder gave.
+  pub readonly reminded_of: Duration = 0s,
 }
 
 // All that the owner is told of a shutoff goes by this.
@@ -28,6 +30,15 @@ pub fn Shutoff.take_request(edit self, now: MonotonicTime, retry: Duration) -> B
   if @progress() is :water_off or now < @next_request { return false }
   @next_request = now + retry
   true
+}
+
+// If a reminder is due, returns the multiple of `remind` that has passed since the shutoff began.
+pub fn Shutoff.take_reminder(edit self, now: MonotonicTime, remind: Duration) -> Duration? {
+  require remind > 0s
+
+  if @progress() is :water_off or now - @began < @reminded_of + remind { return none }
+  @reminded_of = (now - @began).round_down(remind)
+  @reminded_of
 }
 
 pub fn Shutoff.read_meter(

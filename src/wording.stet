@@ -20,6 +20,8 @@ pub fn Wording.notice(self, notice: Notice) -> Text {
     :snooze_ended => "The snooze is ended."
     :not_snoozed => "There's no snooze to end."
     :shutting_off(sensor) => "SHUTTING OFF: {@cause(sensor)}, and nobody canceled."
+    :still_trying(span) =>
+      "STILL TRYING: {length(span)} since the shutoff began. Close the main by hand."
     :too_late => "Too late: the shutoff has begun. Once the water is off, you can type `reset`."
     :wet_during_shutoff(floor) => "WET: {@cause(:floor(floor))}, during a shutoff."
     :no_flow => "NO FLOW: a fresh reading shows none, but the valve may still be open. Still asking it to close."

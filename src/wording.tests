@@ -1,6 +1,6 @@
 import ./times { at }
 
-const policy = Policy { max_flow: 30m, warning: 1m, recheck: 15m, retry: 5s }
+const policy = Policy { max_flow: 30m, warning: 1m, recheck: 15m, retry: 5s, remind: 2m }
 const words = Wording { policy, floor_names: ["kitchen", "cellar"] }
 
 fn worded(notice: Notice) -> Text { words.notice(notice) }
@@ -18,6 +18,7 @@ test worded {
   :not_snoozed             => "There's no snooze to end."
   :shutting_off(:meter)    => "SHUTTING OFF: water ran for over 30m, and nobody canceled."
   :shutting_off(:floor(0)) => "SHUTTING OFF: wet floor at kitchen, and nobody canceled."
+  :still_trying(4m)        => "STILL TRYING: 4m since the shutoff began. Close the main by hand."
   :too_late                => "Too late: the shutoff has begun. Once the water is off, you can type `reset`."
   :wet_during_shutoff(1)   => "WET: wet floor at cellar, during a shutoff."
   :no_flow                 => "NO FLOW: a fresh reading shows none, but the valve may still be open. Still asking it to close."

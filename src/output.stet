@@ -5,6 +5,7 @@ import io
 import net
 import tasks
 import unix
+import ./outbox { Alerts }
 
 // A reader that falls further behind than this loses the oldest lines.
 const max_waiting = 1000
@@ -44,14 +45,19 @@ pub fn Backlog.close(edit self) {
 
 pub fn Backlog.is_closed(self) -> Bool { @closed }
 
-// Never waits.
-pub fn say(message: Str) { Output.add("{Clock.now()} {message}") }
+// Never waits. A line that's an alert is sent just as it's printed.
+pub fn say(message: Str) {
+  line = "{Clock.now()} {message}"
+  Output.add(line)
+  if outbox.is_alert(message) { Alerts.add(line) }
+}
 
 // Runs `work`, and meanwhile prints what it says.
 pub fn print_during<R>(work: fn() -> R) -> R {
   tasks.cancel_when(() => {
     result = work()
     Output.close()
+    Alerts.close()
     _ = tasks.sleep(last_lines_wait)  // This ends as soon as they're printed.
     result
   }, print_until_closed)

@@ -1,5 +1,6 @@
 import exec
 import tasks
+import ./outbox { Outbox }
 
 shared type Screen { shown: Text = "", is_broken: Bool = false }
 
@@ -41,4 +42,13 @@ test "a reader that falls far behind loses the oldest lines, and is told" {
   text = backlog.take_all()
   expect text.starts_with("(2 lines dropped, unread)\n3\n") and text.ends_with("\n1002\n")
   expect backlog.take_all() == ""
+}
+
+test "only a line that begins as an alert does is one" with Alerts = Outbox(is_open: true) {
+  for message in ["Status: watching; WARNING: wet floor.", "Can't reset.", "WET: wet floor."] {
+    say(message)
+  }
+
+  printed = Output.take_all().lines()
+  expect Alerts.undelivered() == 1 and Alerts.oldest()?.text == printed[2]
 }

@@ -1,4 +1,4 @@
-// The meter, the floor sensors and the valve, each of which is one HTTP address.
+// The meter, the floor sensors, the valve and the receiver of alerts. Each is one HTTP address.
 import json { Json }
 import web
 
@@ -39,8 +39,11 @@ pub fn Device.is_flowing(self) -> Bool {
 pub fn Device.is_wet(self) -> Bool { @read<FloorAnswer>().wet }
 
 // Succeeding means that the valve accepted the request, and not that it closed.
-pub fn Device.close(self) {
-  _ = @call(web.Request { method: "POST", body: :json(`{"state":"closed"}`), status_only: true })
+pub fn Device.close(self) { @post(`{"state":"closed"}`) }
+
+// Fails unless it's answered with a 2xx.
+pub fn Device.post(self, body: json.Whole) {
+  _ = @call(web.Request { method: "POST", body: :json(body), status_only: true })
 }
 
 fn Device.read<T: Json + Owned>(self) -> T {

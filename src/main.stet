@@ -3,8 +3,11 @@ import cli
 import client
 import settings
 import sockets
+import tasks
 import ./controller { Controller, Length, Policy }
 import ./devices { Device }
+import ./notifier { Notifier }
+import ./outbox { Alerts, Outbox }
 import ./output { Backlog, Output }
 import ./runner { Floor, Home }
 import ./ending { Ending }
@@ -12,22 +15,24 @@ import ./promises
 
 // Watches for leaks, warns you, and then closes the water main.
 data Options {
-  meter: cli.Setting,                 // the flow meter's address
-  valve: cli.Setting,                 // the valve's address
+  meter: cli.Setting,  // the flow meter's address
+  valve: cli.Setting,  // the valve's address
   floors: List<(Text, cli.Setting)>,  // a wet-floor sensor's name and address
-  max_flow: Length = 30m,             // how long water may run without a break
-  warning: Length = 1m,               // how long you have to cancel a warning
-  recheck: Length = 15m,              // how long a cancel excuses a floor that stays wet
-  poll: Length = 2s,                  // the time between readings of each sensor
-  timeout: Length = 2s,               // how long to wait for a device to answer
-  retry: Length = 5s,                 // the time between requests to close the valve
-  remind: Length = 2m,                // the time between reminders that the water isn't off yet
+  max_flow: Length = 30m,  // how long water may run without a break
+  warning: Length = 1m,  // how long you have to cancel a warning
+  recheck: Length = 15m,  // how long a cancel excuses a floor that stays wet
+  poll: Length = 2s,  // the time between readings of each sensor
+  timeout: Length = 2s,  // how long to wait for a device to answer
+  retry: Length = 5s,  // the time between requests to the valve, or tries of an alert
+  remind: Length = 2m,  // the time between reminders that the water isn't off yet
+  notify: cli.Setting?,  // the address that alerts are sent to
 } where Set.of(floors.map(floor => floor.0)).size == floors.size, "two floors have the same name"
 
 Options is cli.Cli {
   meter as "--meter URL"
   valve as "--valve URL"
   floors as "--floor NAME URL"
+  notify as "--notify URL"
 }
 
 fn device(option: Literal, address: cli.Setting, timeout: Duration) -> Device {
@@ -47,6 +52,9 @@ fn read_home() -> Home {
     }),
     poll,
     policy: Policy { max_flow, warning, recheck, retry, remind },
+    notifier: options.notify.map(address => {
+      Notifier { address: device("--notify", address, timeout), retry, timeout }
+    }),
   }
 }
 
@@ -71,9 +79,15 @@ fn main() -> u8 {
   home = read_home() catch e { return cli.report(e) }
 
   // The pool is quiet because its log lines would block if nobody read them.
-  with Output = Backlog(), Http = client.new_pool(quiet: true) {
+  with Output = Backlog(),
+      Alerts = Outbox(is_open: home.notifier is not none),
+      Http = client.new_pool(quiet: true) {
     sockets.receive_signals([:int, :term, :hup, :tstp], signals => {
-      output.print_during(() => guard(home, signals))
+      (exit_code, _) = tasks.all(
+        () => output.print_during(() => guard(home, signals)),
+        () => if home.notifier is some(notifier) { notifier.run() },
+      )
+      exit_code
     })
   }
 }

@@ -1,9 +1,10 @@
 // These tests run the real main against a fake house, on a simulated network and clock.
 import sim
 import system { FakeEnv }
+import time
 import server/scenarios {
   FakeResponse, HostProcess, PeerRequest, Peers, becomes_true, peer_address, run_command, set_peer,
-  start_command, wait,
+  set_peer_deadline, start_command, wait,
 }
 import ./commands
 
@@ -19,6 +20,10 @@ shared type House {
   close_requests: Int = 0,
   meter_delay: Duration = 0s,  // It measures at once, and answers this much later.
   meter_requests: Int = 0,
+  alert_status: Int = 200,
+  alert_delay: Duration = 0s,
+  alerts_tried: List<Int> = [],
+  alerts: List<(Int, Text)> = [],  // the id and the text of each that was accepted
 }
 
 House is Peers {
@@ -35,6 +40,14 @@ House is Peers {
         @close_requests += 1
         if not @valve_is_jammed { @valve_is_closed = true }
         FakeResponse { body: `{"state": "closed"}` }
+      }
+      "alerts" => {
+        expect request.route == ["POST"] and request.header("content-type") == "application/json"
+        (id, text) = (request.int_at("id"), request.text_at("text"))
+        expect request.body == "\{\"id\":{id},\"text\":\"{text}\"}"
+        @alerts_tried.push(id)
+        if 200 <= @alert_status <= 299 { @alerts.push((id, text)) }
+        FakeResponse { status: @alert_status, delay_ms: @alert_delay.ms() }
       }
       else => FakeResponse { body: "\{\"wet\": {@wet_floors.has(request.peer)}}" }
     }
@@ -66,6 +79,13 @@ fn with_options(options: Str, story: fn(HostProcess)) {
 
 fn says(guard: HostProcess, text: Str, within: Duration = 3s) -> Bool {
   becomes_true(within, () => guard.stdout().contains(text))
+}
+
+// Waits until this long after the first line.
+fn wait_until(guard: HostProcess, elapsed: Duration) {
+  began = time.parse(guard.stdout().cut(' ').0) else panic("a line begins with its time")
+  expect Clock.now() <= began + elapsed
+  wait(began + elapsed - Clock.now())
 }
 
 // Types a command, and returns the lines that follow at once, without their times.
@@ -506,6 +526,132 @@ test "water that was last seen running warns again after a cancel, though the me
   })
 }
 
+// ## Alerts
+
+// The kitchen is wet from the start, and the water runs until the story turns the tap off.
+fn with_alerts(options: Str = "", story: fn(HostProcess)) {
+  Peers.wet_floors.add("kitchen")
+  Peers.tap_is_on = true
+  Peers.valve_is_jammed = true
+  times = "--warning 2s --poll 100ms --retry 1s --timeout 500ms --remind 3s"
+  with_options("{times} --notify {peer_address("alerts")} {options}", story)
+}
+
+// Returns the ids of the alerts that arrived, after checking that each is a line as it was printed.
+fn alert_ids(guard: HostProcess) -> List<Int> {
+  printed = guard.stdout().lines()
+  expect Peers.alerts.all(alert => printed.has(alert.1))
+  Peers.alerts.map(alert => alert.0)
+}
+
+fn alert_texts() -> List<Text> { Peers.alerts.map(alert => without_time(alert.1)) }
+
+const water_off =
+  "WATER OFF: a fresh reading shows no flow. Type `reset` before you open the valve."
+
+const getting_through = "Alerts are getting through again."
+
+test "a shutoff is sent as five alerts, from the first line to the last" {
+  with_alerts(guard => {
+    Peers.alert_status = each(200, 204)
+    wait_until(guard, 2.5s)
+    Peers.tap_is_on = false
+    wait_until(guard, 6s)
+    expect stop(guard) == (0, off_stop) and alert_ids(guard) == [1, 2, 3, 4, 5]
+    expect alert_texts() == [
+      "Watching the meter and 2 floor sensors.",
+      "WARNING: wet floor at kitchen. Shutting off in 2s unless you type `cancel`.",
+      "SHUTTING OFF: wet floor at kitchen, and nobody canceled.",
+      water_off,
+      off_stop,
+    ]
+  })
+}
+
+test "an alert that's refused is tried again, ahead of the rest, and holds up nothing else" {
+  Peers.alert_status = each(503, 302)
+  failing = "ALERTS FAILING: it answered with status {Peers.alert_status}."
+  with_alerts(guard => {
+    wait_until(guard, 1.9s)
+    expect Peers.alerts_tried == [1, 1] and not guard.stdout().contains("ALERTS")
+    wait_until(guard, 2.5s)
+    expect guard.stdout().contains(failing) and Peers.close_requests == 1
+    Peers.tap_is_on = false
+    wait_until(guard, 3.5s)
+    expect reply_to(guard, "status")
+      == ["Status: the water is off; wet floor at kitchen; 4 alerts undelivered."]
+
+    wait_until(guard, 4.5s)
+    Peers.alert_status = 200
+    expect Peers.alerts_tried == [1, 1, 1, 1, 1]
+    wait_until(guard, 5.2s)
+    expect alert_ids(guard) == [1, 2, 3, 4] and alert_texts()[3] == water_off
+    expect guard.stdout().count("ALERTS") == 1 and guard.stdout().count(getting_through) == 1
+    expect reply_to(guard, "status") == ["Status: the water is off; wet floor at kitchen."]
+  })
+}
+
+test "only three failures in a row are reported, and each such run is" {
+  with_alerts(guard => {
+    for (failures, reports) in [(2, 0), (2, 0), (3, 1), (4, 2)] {
+      wait(100ms)
+      tried = Peers.alerts_tried.size
+      Peers.alert_status = 500
+      expect becomes_true(10s, () => Peers.alerts_tried.size == tried + failures)
+      Peers.alert_status = 200
+      wait(1.2s)
+      expect guard.stdout().count("ALERTS FAILING") == reports
+      expect guard.stdout().count(getting_through) == reports
+    }
+  })
+}
+
+test "reminders are sent until the water is off, and start over when it flows again" {
+  with_alerts(guard => {
+    set_peer("valve", :status(503))
+    wait_until(guard, 8.5s)
+    Peers.tap_is_on = false
+    set_peer("valve", :ok)
+    wait_until(guard, 12s)
+    Peers.tap_is_on = true
+    wait_until(guard, 14.9s)
+    expect Peers.alerts.size == 8
+    wait_until(guard, 15.3s)
+    expect alert_texts()[3..] == [
+      "STILL TRYING: 3s since the shutoff began. Close the main by hand.",
+      "STILL TRYING: 6s since the shutoff began. Close the main by hand.",
+      no_flow,
+      water_off,
+      "SHUTTING OFF AGAIN: water is flowing, so the shutoff is unconfirmed.",
+      "STILL TRYING: 3s since the shutoff began. Close the main by hand.",
+    ]
+    expect alert_ids(guard) == [1, 2, 3, 4, 5, 6, 7, 8, 9]
+  })
+}
+
+test "an alert address that never answers holds up neither the valve nor a stop" {
+  Peers.alert_delay = 1h
+  with_alerts(guard => {
+    wait_until(guard, 3.3s)  // The third failure comes after the last line.
+    expect Peers.close_requests == 2
+    guard.signal(:term)
+    expect says(guard, unconfirmed_stop, within: 50ms) and guard.wait_for_exit(550ms) == 3
+    expect guard.stdout().ends_with("{unconfirmed_stop}\n")
+  })
+}
+
+test "alerts that wait at a stop get a last try, and nothing is said of it" {
+  Peers.alert_status = 503
+  with_alerts(guard => {
+    expect says(guard, "ALERTS FAILING")
+    wait(300ms)
+    is_back = each(true, false)
+    if is_back { Peers.alert_status = 200 }
+    expect stop(guard) == (3, unconfirmed_stop)
+    expect Peers.alerts_tried == if is_back { [1, 1, 1, 1, 2, 3, 4] } else { [1, 1, 1, 1] }
+  })
+}
+
 // ## Starting and stopping
 
 test "each signal stops it cleanly, even while a device hangs" {
@@ -560,6 +706,7 @@ test "a wrong command line is refused" {
       ("--meter http://m", "--valve"),
       ("--meter m --valve http://v", "--meter needs an address"),
       ("--meter http://m --valve http://v --floor a b", "--floor needs an address"),
+      ("--meter http://m --valve http://v --notify n", "--notify needs an address"),
       ("--meter http://m --valve http://v --warning 0s", "has to be longer than 0s"),
       ("--meter http://m --valve http://v --floor a http://a --floor a http://b", "the same name"),
     )
@@ -589,6 +736,30 @@ test "whatever the network does, the water is never called off while it runs, an
     Peers.valve_is_jammed = false
     for name in ["meter", "cellar", "valve"] { set_peer(name, :ok) }
     expect says(guard, "WATER OFF", within: 2m) and Peers.valve_is_closed
+  })
+}
+
+test "whatever the network does, every alert arrives in order, and a repeat is unchanged" {
+  set_time_limit(120s)
+  with_alerts(guard => {
+    set_peer_deadline("alerts", 400ms)  // It doesn't act on a request that the guard has given up.
+    simulate(except: [:crash, :power_loss], () => {
+      set_peer("alerts", :flaky(40))
+      wait(2.5s)
+      Peers.tap_is_on = false
+      wait(2s)
+    })
+
+    set_peer("alerts", :ok)
+    wait(10s)
+    _ = stop(guard)
+    var arrived = copy Peers.alerts
+    arrived.dedup()
+    expect arrived.map(alert => alert.0) == List.filled_by(arrived.size, place => place + 1)
+    expect arrived.map(alert => copy alert.1.cut(' ').0).is_sorted()
+    for opening in ["Watching", "WARNING", "SHUTTING OFF:", "WATER OFF", "Stopped"] {
+      expect arrived.count(alert => without_time(alert.1).starts_with(opening)) == 1
+    }
   })
 }
 

@@ -7,6 +7,8 @@ import ./commands
 import ./controller { Controller, Event, Policy, Sensor }
 import ./devices { Device, Fault }
 import ./keyboard { Keyboard }
+import ./notifier { Notifier }
+import ./outbox { Alerts }
 import ./output { say }
 import ./silence { Silence }
 import ./wording { Wording }
@@ -16,7 +18,14 @@ const tick = 250ms
 
 pub data Floor { name: Text, device: Device }
 
-pub data Home { meter: Device, valve: Device, floors: List<Floor>, poll: Duration, policy: Policy }
+pub data Home {
+  meter: Device,
+  valve: Device,
+  floors: List<Floor>,
+  poll: Duration,
+  policy: Policy,
+  notifier: Notifier?,
+}
 
 type Input = event(Event) | answered(Sensor, Event) | missed(Sensor, Fault) | status | stop
 
@@ -87,7 +96,10 @@ fn control(home: Home, close_valve: fn(MonotonicTime)) -> Controller {
     for notice in outcome.notices { say(words.notice(notice)) }
     if outcome.closes_valve { close_valve(now) }
 
-    if input is :status { say(words.status(state, silence.sensors(), now)) }
+    if input is :status {
+      say(words.status(state, silence.sensors(), now, Alerts.undelivered()))
+    }
+
     if input is :stop { return state }
   }
 }

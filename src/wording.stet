@@ -64,7 +64,13 @@ fn Wording.name(self, sensor: Sensor) -> Text {
   }
 }
 
-pub fn Wording.status(self, state: Controller, silent: [Sensor], now: MonotonicTime) -> Text {
+pub fn Wording.status(
+  self,
+  state: Controller,
+  silent: [Sensor],
+  now: MonotonicTime,
+  undelivered: Size = 0,
+) -> Text {
   var parts: List<Text> = [headline(state)]
   if state.shutoff is not none {
     for floor in state.wet_floors.keys().sorted() { parts.push(@cause(:floor(floor))) }
@@ -83,6 +89,7 @@ pub fn Wording.status(self, state: Controller, silent: [Sensor], now: MonotonicT
   }
 
   for sensor in silent { parts.push("{@name(sensor)} is SILENT") }
+  if undelivered > 0 { parts.push("{undelivered.with_noun("alert")} undelivered") }
   "Status: {parts.join("; ")}."
 }
 

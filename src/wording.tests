@@ -97,6 +97,12 @@ test "during a shutoff the wet floors come second in the status, in the command 
   expect words.status(state, [], at(2h)) == "Status: shutoff UNCONFIRMED; wet floor at kitchen."
 }
 
+test "undelivered alerts come last in the status" {
+  state = Controller(policy, 2)
+  expect words.status(state, [:meter], at(0s), undelivered: 1)
+    == "Status: watching; the meter is SILENT; 1 alert undelivered."
+}
+
 test "lengths of time are written as the owner would type them" {
   expect [500ms, 10s, 1m, 90s, 30m, 2h, 90m, 1h + 5s].map(length)
     == ["500ms", "10s", "1m", "1m30s", "30m", "2h", "1h30m", "1h5s"]

@@ -1,0 +1,59 @@
+// The task that sends alerts. It shares only the outbox with the others, so none waits for it.
+import json
+import tasks
+import ./devices { Device, Fault }
+import ./outbox { Alert, Alerts, changed }
+import ./output { say }
+
+const failures_until_reported = 3
+
+pub data Notifier { address: Device, retry: Duration, timeout: Duration }
+
+// Returns once the outbox is closed and empty, or has been closed for `timeout`.
+pub fn Notifier.run(self) {
+  tasks.cancel_when(
+    () => @deliver_each(),
+    () => {
+      _ = changed.wait_until(forever, () => Alerts.is_closed())
+      _ = tasks.sleep(@timeout)
+    },
+  )
+}
+
+fn Notifier.deliver_each(self) {
+  var failures = 0
+  while next_alert() is some(alert) {
+    was_closed = Alerts.is_closed()
+    @deliver(alert) catch fault {
+      failures += 1
+      if failures == failures_until_reported { report("ALERTS FAILING: {fault.describe()}.") }
+
+      // A stop cuts this short once, as it could otherwise use up all the time that's left.
+      _ = changed.wait_until(@retry, () => Alerts.is_closed() != was_closed)
+      continue
+    }
+
+    if failures >= failures_until_reported { report("Alerts are getting through again.") }
+    failures = 0
+  }
+}
+
+// Waits for an alert. Returns none if there never will be one, or the time is up.
+fn next_alert() -> Alert? {
+  _ = changed.wait_until(forever, () => Alerts.undelivered() > 0 or Alerts.is_closed())
+  if tasks.is_canceled() { none } else { Alerts.oldest() }
+}
+
+fn Notifier.deliver(self, alert: Alert) {
+  // An alert counts as delivered just when its own request succeeded.
+  claim before Alerts.note_delivered(id) { id == alert.id and Device.post returned _ }
+  claim succeeds == (Alerts.note_delivered called)
+
+  @address.post(json.encode(alert))
+  Alerts.note_delivered(alert.id)
+}
+
+// The outbox closes with the last line, which has to stay last.
+fn report(message: Str) {
+  if not Alerts.is_closed() { say(message) }
+}

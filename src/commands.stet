@@ -2,7 +2,7 @@
 import time
 import ./controller { Event }
 
-pub type Command = tell(Event) | status | help
+pub type Command = tell(Event) | cancel_id(Int) | status | help
 
 pub const help = "You can type `cancel`, `snooze 2h` (or 90m, …), `resume`, `reset` or `status`."
 
@@ -11,6 +11,7 @@ pub fn parse(line: Str) -> Command {
   text = line.trim().lower_ascii()
   match text.cut(' ') {
     ("cancel", none) => :tell(:cancel)
+    ("cancel", some(rest)) if rest.trim().parse_digits(10) is some(id) => :cancel_id(id)
     ("snooze", some(rest)) if time.parse_duration(rest.trim()) is some(length) and length > 0s =>
       :tell(:snooze(length))
     ("resume", none) => :tell(:resume)

@@ -23,6 +23,7 @@ pub type Event =
   | meter_read(is_flowing: Bool, asked_at: MonotonicTime)
   | valve_accepted(sent_at: MonotonicTime)
   | cancel
+  | cancel_only(Sensor?)  // It's none for an id that isn't any sensor's latest.
   | snooze(Duration)
   | resume
   | reset
@@ -32,6 +33,7 @@ pub type Notice =
   | warning(Sensor)
   | canceled(Sensor)
   | nothing_to_cancel
+  | no_such_warning
   | snoozed(Duration)
   | warning_postponed
   | snooze_ended
@@ -137,8 +139,24 @@ pub fn Controller.step(edit self, event: Event, now: MonotonicTime) -> Outcome {
     promises.notice_is_truthful(old self, self, notice, event, now, result)
   }
 
-  // After "canceled", it takes a whole new warning to shut the water off.
-  claim if result.notices.any(notice => notice is :canceled(_) | :nothing_to_cancel) {
+  // A cancel that names a warning neither ends another nor buys it any time.
+  claim every sensor: Sensor {
+    if event is :cancel_only(named) and named != sensor and @shutoff is none {
+      promises.warning_end(old self, sensor) is none
+        or promises.warning_end(self, sensor) == promises.warning_end(old self, sensor)
+    }
+  }
+
+  // After "canceled", that warning is over.
+  claim every sensor: Sensor {
+    if result.notices.has(:canceled(sensor)) {
+      not result.closes_valve and @shutoff is none and promises.warning_end(self, sensor) is none
+    }
+  }
+
+  // After a bare cancel's "canceled", it takes a whole new warning to shut the water off.
+  claim if event is not :cancel_only(_)
+      and result.notices.any(notice => notice is :canceled(_) | :nothing_to_cancel) {
     not result.closes_valve and @shutoff is none and every later: MonotonicTime {
       if promises.has_run_out(self, later) { later >= now + @policy.warning }
     }
@@ -197,6 +215,7 @@ fn Controller.guard(edit self, event: Event, now: MonotonicTime, edit notices: L
     }
     :meter_read(is_flowing, _) => @flow.read(is_flowing, now)
     :cancel => @cancel(now, edit notices)
+    :cancel_only(named) => notices.push(@cancel_only(named, now))
     :snooze(length) => {
       notices.push(:snoozed(length))
       if @flow.warning_ends is not none { notices.push(:warning_postponed) }
@@ -221,6 +240,20 @@ fn Controller.cancel(edit self, now: MonotonicTime, edit notices: List<Notice>) 
 
   @floors = @floors.map(alarm => alarm.canceled(now + @policy.recheck))
   @flow.cancel(now)
+}
+
+fn Controller.cancel_only(edit self, named: Sensor?, now: MonotonicTime) -> Notice {
+  proved require @shutoff is none
+
+  sensor = named else return :no_such_warning
+  match sensor {
+    :meter if @flow.warning_ends is not none => @flow.cancel(now)
+    :floor(floor) if @floors.get(floor) is some(:warning(_)) =>
+      @floors[floor] = @floors[floor].canceled(now + @policy.recheck)
+    :meter | :floor(_) => return :no_such_warning
+  }
+
+  :canceled(sensor)
 }
 
 fn Controller.resume(edit self, now: MonotonicTime, edit notices: List<Notice>) {
@@ -261,7 +294,7 @@ fn Controller.follow_shutoff(
   match event {
     :meter_read(is_flowing, asked_at) => current.read_meter(is_flowing, asked_at, now)
     :valve_accepted(sent_at) => current.note_accepted(sent_at)
-    :cancel | :snooze(_) => notices.push(:too_late)
+    :cancel | :cancel_only(_) | :snooze(_) => notices.push(:too_late)
     :resume => return @resume(now, edit notices)
     :reset if earlier is :unconfirmed => notices.push(:not_off_yet)
     :reset => {

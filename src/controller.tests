@@ -90,6 +90,18 @@ test "a cancel just as the countdown ends is too late" {
   expect controller.step(:cancel, at(1m)) == closes([:shutting_off(kitchen), :too_late])
 }
 
+test "a cancel that names a floor excuses just that one" {
+  var controller = home()
+  for event in [kitchen_wet, cellar_wet] { _ = controller.step(event, at(0s)) }
+  expect controller.step(:cancel_only(kitchen), at(10s)) == says([:canceled(kitchen)])
+  expect controller.step(kitchen_wet, at(11s)) == says([])
+
+  named: Sensor? = each(some(kitchen), some(:meter), some(:floor(2)), none)
+  expect controller.step(:cancel_only(named), at(12s)) == says([:no_such_warning])
+  expect controller.step(:cancel_only(each(some(cellar), none)), at(1m))
+    == closes([:shutting_off(cellar), :too_late])
+}
+
 // ## Running water
 
 test "water may run for just as long as the owner allows" {
@@ -119,6 +131,16 @@ test "canceling a flow warning gives the water a whole new allowance" {
   var controller = running_too_long()
   expect controller.step(:cancel, at(31m)) == says([:canceled(:meter)])
   _ = controller.meter(true, 32m)
+  expect controller.meter(true, 61m) == says([])
+  expect controller.meter(true, 61m + 1us) == says([:warning(:meter)])
+}
+
+test "a cancel that names the flow gives it a new allowance, and leaves a floor's warning" {
+  var controller = running_too_long()
+  _ = controller.step(kitchen_wet, at(31m))
+  expect controller.step(:cancel_only(:meter), at(31m)) == says([:canceled(:meter)])
+  expect controller.warnings() == [(kitchen, at(32m))]
+  expect controller.step(:cancel_only(kitchen), at(31m + 1s)) == says([:canceled(kitchen)])
   expect controller.meter(true, 61m) == says([])
   expect controller.meter(true, 61m + 1us) == says([:warning(:meter)])
 }

@@ -652,6 +652,28 @@ test "alerts that wait at a stop get a last try, and nothing is said of it" {
   })
 }
 
+const no_such_warning = "There's no such warning to cancel."
+
+test "a typed cancel can name a warning by its alert's id, and a bare one ends them all" {
+  Peers.wet_floors.add("cellar")
+  with_alerts(guard => {
+    expect reply_to(guard, "cancel 1") == [no_such_warning]
+    floor = if alert_texts()[2].contains("cellar") { "cellar" } else { "kitchen" }
+    expect reply_to(guard, "cancel 3")
+      == ["Canceled: {floor} will warn again if it's still wet in 15m."]
+    expect reply_to(guard, "cancel").size == 1
+    wait(3s)
+    expect guard.stdout().count("Canceled") == 2 and Peers.close_requests == 0
+  })
+}
+
+test "without alerts there are no ids to cancel" {
+  with_wet_kitchen(guard => {
+    expect reply_to(guard, each("cancel 1", "cancel 2")) == [commands.help]
+    expect says(guard, "SHUTTING OFF")
+  })
+}
+
 // ## Starting and stopping
 
 test "each signal stops it cleanly, even while a device hangs" {

@@ -14,7 +14,15 @@ pub const changed = tasks.Notify.new()
 
 pub data Alert is Json { id: Int, text: Text }
 
-pub shared port Alerts = Outbox { add, oldest, note_delivered, undelivered, close, is_closed }
+pub shared port Alerts = Outbox {
+  add,
+  next_id,
+  oldest,
+  note_delivered,
+  undelivered,
+  close,
+  is_closed,
+}
 
 // With nowhere to send alerts, the outbox is closed from the start.
 default Alerts = Outbox(is_open: false)
@@ -47,10 +55,12 @@ pub fn Outbox.add(edit self, take text: Text) {
 
   if not @is_open { return }
   if @waiting.size == max_undelivered { _ = @waiting.remove(0) }
-  @last_id += 1
+  @last_id = @next_id()
   @waiting.push(Alert { id: @last_id, text })
   changed.wake_all()
 }
+
+pub fn Outbox.next_id(self) -> Int { @last_id + 1 }
 
 pub fn Outbox.oldest(self) -> Alert? {
   claim (result is none) == @waiting.is_empty()

@@ -35,6 +35,12 @@ spec fn is_guarding(was: Controller, next: Controller) -> Bool {
   was.shutoff is none and next.shutoff is none
 }
 
+spec fn cancels_floor(event: Event, floor: Int) -> Bool {
+  event is :cancel or (event is :cancel_only(some(:floor(named))) and named == floor)
+}
+
+spec fn cancels_flow(event: Event) -> Bool { event is :cancel | :cancel_only(some(:meter)) }
+
 pub spec fn floor_warning_is_fair(
   was: Controller,
   next: Controller,
@@ -44,7 +50,7 @@ pub spec fn floor_warning_is_fair(
   outcome: Outcome,
 ) -> Bool {
   if was.floors[floor] is :warning(_) {
-    if event is :cancel or next.shutoff is not none {
+    if cancels_floor(event, floor) or next.shutoff is not none {
       next.floors[floor] is not :warning(_)
     } else {
       next.floors[floor] == was.floors[floor]
@@ -66,7 +72,7 @@ pub spec fn flow_warning_is_fair(
   now: MonotonicTime,
   outcome: Outcome,
 ) -> Bool {
-  is_ended = event is :cancel | :snooze(_) or next.shutoff is not none
+  is_ended = cancels_flow(event) or event is :snooze(_) or next.shutoff is not none
   if was.flow.warning_ends is not none and not is_ended {
     return next.flow.warning_ends == was.flow.warning_ends
   }
@@ -92,7 +98,7 @@ pub spec fn wet_floor_warns(
     :warning(_) => true
     :calm => not (is_wet and is_guarding(was, next))
     :excused(until) => if was.floors[floor] is :warning(_) {
-      event is :cancel and until == now + was.policy.recheck
+      cancels_floor(event, floor) and until == now + was.policy.recheck
     } else {
       was.floors[floor] == next.floors[floor] and not is_dry and (not is_wet or now < until)
     }
@@ -118,8 +124,10 @@ pub spec fn flow_is_timed(
   match event {
     :meter_read(true, _) => next.flow.running_since == (was.flow.running_since else now)
     :meter_read(false, _) => next.flow.running_since is none
-    :cancel if was.flow.warning_ends is not none and was.flow.running_since is not none =>
-      next.flow.running_since == now
+    _
+      if cancels_flow(event)
+        and was.flow.warning_ends is not none
+        and was.flow.running_since is not none => next.flow.running_since == now
     else => next.flow.running_since == was.flow.running_since
   }
 }
@@ -260,6 +268,11 @@ pub spec fn notice_is_truthful(
   is_true = match notice {
     :warning(sensor) => warning_end(next, sensor) is not none
       and (warning_end(was, sensor) is none or (sensor is :meter and event is :snooze(_)))
+    :canceled(sensor) if event is :cancel_only(named) =>
+      named == sensor and is_guarding(was, next) and warning_end(was, sensor) is not none
+    :no_such_warning => event is :cancel_only(named)
+      and is_guarding(was, next)
+      and not (named is some(sensor) and warning_end(was, sensor) is not none)
     :canceled(_) | :nothing_to_cancel =>
       event is :cancel and is_guarding(was, next) and answers_cancel(was, notice)
     :snoozed(length) => event == :snooze(length) and is_guarding(was, next)
@@ -269,7 +282,7 @@ pub spec fn notice_is_truthful(
     :not_snoozed => event is :resume and not is_snoozed(was, now)
     :shutting_off(_) => return true  // See shutoff_is_announced, which allows for a tie.
     :still_trying(length) => due_reminder(was, next, now) == length
-    :too_late => event is :cancel | :snooze(_) and next.shutoff is not none
+    :too_late => event is :cancel | :cancel_only(_) | :snooze(_) and next.shutoff is not none
     :wet_during_shutoff(floor) => event == :floor_read(floor, true)
       and not was.wet_floors.has(floor)
       and next.shutoff is not none

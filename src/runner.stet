@@ -3,7 +3,7 @@
 import queue
 import sockets
 import tasks
-import ./commands
+import ./commands { Command }
 import ./controller { Controller, Event, Policy, Sensor }
 import ./devices { Device, Fault }
 import ./keyboard { Keyboard }
@@ -11,6 +11,7 @@ import ./notifier { Notifier }
 import ./outbox { Alerts }
 import ./output { say }
 import ./silence { Silence }
+import ./warning_ids { WarningIds }
 import ./wording { Wording }
 
 // The longest that the controller goes without looking at its countdowns.
@@ -27,11 +28,19 @@ pub data Home {
   notifier: Notifier?,
 }
 
-type Input = event(Event) | answered(Sensor, Event) | missed(Sensor, Fault) | status | stop
+type Input =
+  | event(Event)
+  | answered(Sensor, Event)
+  | missed(Sensor, Fault)
+  | command(Command)
+  | stop
 
-table Input.as_event(self) -> Event {
-  :event(event) or :answered(_, event) => event
-  :missed(_, _) or :status or :stop    => :tick
+fn Input.as_event(self, ids: WarningIds) -> Event {
+  match self {
+    :event(event) | :answered(_, event) | :command(:tell(event)) => event
+    :command(:cancel_id(id)) => :cancel_only(ids.sensor(id))
+    :missed(_, _) | :command(:status | :help) | :stop => :tick
+  }
 }
 
 shared port Inbox = queue.Queue<Input> { handle }
@@ -73,13 +82,15 @@ fn control(home: Home, close_valve: fn(MonotonicTime)) -> Controller {
   // An event reaches the controller unchanged, and none is made up.
   claim before Controller.step(_, event, _) {
     last next_input returned input and match input {
-      :event(sent) | :answered(_, sent) => event == sent
-      :missed(_, _) | :status | :stop => event is :tick
+      :event(sent) | :answered(_, sent) | :command(:tell(sent)) => event == sent
+      :command(:cancel_id(id)) =>
+        event is :cancel_only(named) and last WarningIds.sensor(_, id) returned named
+      :missed(_, _) | :command(:status | :help) | :stop => event is :tick
     }
   }
 
   words = Wording { policy: home.policy, floor_names: home.floors.map(floor => floor.name) }
-  var state = Controller(home.policy, home.floors.size), silence = Silence()
+  var state = Controller(home.policy, home.floors.size), silence = Silence(), ids = WarningIds()
   say("Watching the meter and {home.floors.size.with_noun("floor sensor")}.")
   say(commands.help)
 
@@ -89,14 +100,18 @@ fn control(home: Home, close_valve: fn(MonotonicTime)) -> Controller {
     match input {
       :answered(sensor, _) => if silence.note_answer(sensor) { say(words.answering_again(sensor)) }
       :missed(sensor, fault) => if silence.note_miss(sensor) { say(words.silent(sensor, fault)) }
-      :event(_) | :status | :stop => {}
+      :event(_) | :command(_) | :stop => {}
     }
 
-    outcome = state.step(input.as_event(), now)
-    for notice in outcome.notices { say(words.notice(notice)) }
+    outcome = state.step(input.as_event(ids), now)
+    for notice in outcome.notices {
+      if notice is :warning(sensor) { ids.note(sensor, Alerts.next_id()) }
+      say(words.notice(notice))
+    }
+
     if outcome.closes_valve { close_valve(now) }
 
-    if input is :status {
+    if input is :command(:status) {
       say(words.status(state, silence.sensors(), now, Alerts.undelivered()))
     }
 
@@ -119,7 +134,7 @@ fn listen(home: Home, signals: sockets.SignalQueue) {
   _ = tasks.all(
     () => poll(home, :meter),
     () => tasks.each_index(home.floors.size, floor => poll(home, :floor(floor))),
-    hear_owner,
+    () => hear_owner(home),
     () => hear_signals(signals),
   )
 }
@@ -136,8 +151,8 @@ fn hear_signals(signals: sockets.SignalQueue) {
   }
 }
 
-fn hear_owner() {
-  obey_each_line() catch e {
+fn hear_owner(home: Home) {
+  obey_each_line(home) catch e {
     if not tasks.is_canceled() { say("Commands can't be read: {e.unquoted()}.") }
   }
 
@@ -146,22 +161,22 @@ fn hear_owner() {
   }
 }
 
-fn obey_each_line() {
+fn obey_each_line(home: Home) {
   var keys = Keyboard()
   while keys.next() is some(typed) {
     match typed {
-      :line(line) => obey(line)
+      :line(line) => obey(home, line)
       :too_long => say(commands.help)
     }
   }
 }
 
-fn obey(line: Str) {
+fn obey(home: Home, line: Str) {
   if line.is_blank() { return }
   match commands.parse(line) {
-    :tell(event) => post(:event(event))
-    :status => post(:status)
     :help => say(commands.help)
+    :cancel_id(_) if home.notifier is none => say(commands.help)  // Only alerts have ids.
+    command => post(:command(command))
   }
 }
 

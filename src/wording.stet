@@ -15,6 +15,7 @@ pub fn Wording.notice(self, notice: Notice) -> Text {
     :canceled(:meter) => "Canceled: the water may run for another {length(@policy.max_flow)}."
     :canceled(:floor(floor)) => "Canceled: {@floor_names[floor]} will warn again if it's still wet in {length(@policy.recheck)}."
     :nothing_to_cancel => "There's no warning to cancel."
+    :no_such_warning => "There's no such warning to cancel."
     :snoozed(span) => "Flow alarms are snoozed for {length(span)}. A wet floor still warns."
     :warning_postponed => "The flow warning is postponed until the snooze ends."
     :snooze_ended => "The snooze is ended."

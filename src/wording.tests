@@ -14,6 +14,7 @@ test worded {
   :canceled(:meter)        => "Canceled: the water may run for another 30m."
   :canceled(:floor(1))     => "Canceled: cellar will warn again if it's still wet in 15m."
   :nothing_to_cancel       => "There's no warning to cancel."
+  :no_such_warning         => "There's no such warning to cancel."
   :snoozed(2h)             => "Flow alarms are snoozed for 2h. A wet floor still warns."
   :warning_postponed       => "The flow warning is postponed until the snooze ends."
   :snooze_ended            => "The snooze is ended."
@@ -50,6 +51,7 @@ test "what happens in the house is an alert, and a mere answer isn't" {
   ]
   others: List<Notice> = [
     :nothing_to_cancel,
+    :no_such_warning,
     :snoozed(2h),
     :snooze_ended,
     :not_snoozed,

@@ -50,6 +50,15 @@ pub type Notice =
   | nothing_to_reset
   | not_off_yet
 
+// Whether it answers a command. The rest can come in the same step as one, by time or a reading.
+pub table Notice.is_answer(self) -> Bool {
+  :canceled(_) or :nothing_to_cancel or :no_such_warning or :too_late           => true
+  :snoozed(_) or :warning_postponed or :snooze_ended or :not_snoozed            => true
+  :was_reset or :was_reset_unheard or :nothing_to_reset or :not_off_yet         => true
+  :warning(_) or :shutting_off(_) or :still_trying(_) or :wet_during_shutoff(_) => false
+  :no_flow or :water_off or :flowing_again                                      => false
+}
+
 pub data Outcome { closes_valve: Bool, notices: List<Notice> }
 
 pub type Controller {

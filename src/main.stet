@@ -1,14 +1,18 @@
 // leakguard --meter URL --valve URL --floor NAME URL ...
 import cli
 import client
+import net
 import settings
 import sockets
 import tasks
+import server/mailbox
 import ./controller { Controller, Length, Policy }
 import ./devices { Device }
 import ./notifier { Notifier }
 import ./outbox { Alerts, Outbox }
 import ./output { Backlog, Output }
+import ./phone { Calls, Phone }
+import ./secret { Secret }
 import ./runner { Floor, Home }
 import ./ending { Ending }
 import ./promises
@@ -26,19 +30,36 @@ data Options {
   retry: Length = 5s,  // the time between requests to the valve, or tries of an alert
   remind: Length = 2m,  // the time between reminders that the water isn't off yet
   notify: cli.Setting?,  // the address that alerts are sent to
-} where Set.of(floors.map(floor => floor.0)).size == floors.size, "two floors have the same name"
+  listen: net.Address?,  // where to take commands from your phone
+  secret_file: cli.File?,  // the file whose first line your phone has to send
+}
+  where Set.of(floors.map(floor => floor.0)).size == floors.size, "two floors have the same name",
+    (listen is none) == (secret_file is none), "--listen and --secret-file come together",
+    listen is none or notify is not none, "--listen needs --notify"
 
 Options is cli.Cli {
   meter as "--meter URL"
   valve as "--valve URL"
   floors as "--floor NAME URL"
   notify as "--notify URL"
+  listen as "--listen HOST:PORT"
+  secret_file as "--secret-file FILE"
 }
 
 fn device(option: Literal, address: cli.Setting, timeout: Duration) -> Device {
   problem = cli.invalid("leakguard", "{option} needs an address such as http://10.0.0.5/state")
   url = settings.parse_url(address.setting()) else fail problem
   Device(url, timeout) catch _ { fail problem }
+}
+
+fn read_phone(options: Options) -> Phone? {
+  (some(address), some(file)) = (options.listen, options.secret_file) else return none
+  Phone {
+    address,
+    secret: Secret.read(file.path()) catch e {
+      fail cli.invalid("leakguard", "--secret-file: {e}")
+    },
+  }
 }
 
 fn read_home() -> Home {
@@ -55,6 +76,7 @@ fn read_home() -> Home {
     notifier: options.notify.map(address => {
       Notifier { address: device("--notify", address, timeout), retry, timeout }
     }),
+    phone: read_phone(options),
   }
 }
 
@@ -75,19 +97,28 @@ fn say_farewell(state: Controller) -> u8 {
   ending.exit_code
 }
 
+// Guards the home, while other tasks print its lines and send its alerts.
+fn guard_and_tell(home: Home, signals: sockets.SignalQueue) -> u8 {
+  (exit_code, _) = tasks.all(
+    () => output.print_during(() => guard(home, signals)),
+    () => if home.notifier is some(notifier) { notifier.run() },
+  )
+  exit_code
+}
+
 fn main() -> u8 {
   home = read_home() catch e { return cli.report(e) }
 
   // The pool is quiet because its log lines would block if nobody read them.
   with Output = Backlog(),
       Alerts = Outbox(is_open: home.notifier is not none),
+      Calls = mailbox.new(),
       Http = client.new_pool(quiet: true) {
     sockets.receive_signals([:int, :term, :hup, :tstp], signals => {
-      (exit_code, _) = tasks.all(
-        () => output.print_during(() => guard(home, signals)),
-        () => if home.notifier is some(notifier) { notifier.run() },
-      )
-      exit_code
+      phone = home.phone else return guard_and_tell(home, signals)
+      phone.serve_until_exit(() => guard_and_tell(home, signals)) catch e {
+        cli.report(cli.invalid("leakguard", "--listen: {e}"))
+      }
     })
   }
 }

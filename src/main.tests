@@ -1,10 +1,11 @@
 // These tests run the real main against a fake house, on a simulated network and clock.
 import sim
 import system { FakeEnv }
+import tasks
 import time
 import server/scenarios {
-  FakeResponse, HostProcess, PeerRequest, Peers, becomes_true, peer_address, run_command, set_peer,
-  set_peer_deadline, start_command, wait,
+  FakeResponse, HostProcess, TestClient, anonymous, write, write_file, PeerRequest, Peers,
+  becomes_true, peer_address, run_command, set_peer, set_peer_deadline, start_command, wait,
 }
 import ./commands
 
@@ -56,6 +57,8 @@ House is Peers {
 
 with Peers = House {}
 
+const right_secret = "correct-horse-battery"
+
 // Water may run for two minutes, and a warning lasts for 30 seconds.
 fn with_guard(options: Str = "", story: fn(HostProcess)) {
   with_options("--max-flow 2m --warning 30s {options}", story)
@@ -71,6 +74,7 @@ fn with_options(options: Str, story: fn(HostProcess)) {
   devices = "--meter {peer_address("meter")} --valve {peer_address("valve")}"
   floors = ["kitchen", "cellar"].map(name => "--floor {name} {peer_address(name)}").join(" ")
   scenarios.run(main, autostart: false, () => {
+    write_file("secret", "{right_secret}\n")
     guard = start_command("{devices} {floors} {options}")
     expect says(guard, "Watching the meter and 2 floor sensors.")
     story(guard)
@@ -528,13 +532,14 @@ test "water that was last seen running warns again after a cancel, though the me
 
 // ## Alerts
 
+const short_times = "--warning 2s --poll 100ms --retry 1s --timeout 500ms --remind 3s"
+
 // The kitchen is wet from the start, and the water runs until the story turns the tap off.
 fn with_alerts(options: Str = "", story: fn(HostProcess)) {
   Peers.wet_floors.add("kitchen")
   Peers.tap_is_on = true
   Peers.valve_is_jammed = true
-  times = "--warning 2s --poll 100ms --retry 1s --timeout 500ms --remind 3s"
-  with_options("{times} --notify {peer_address("alerts")} {options}", story)
+  with_options("{short_times} --notify {peer_address("alerts")} {options}", story)
 }
 
 // Returns the ids of the alerts that arrived, after checking that each is a line as it was printed.
@@ -674,6 +679,189 @@ test "without alerts there are no ids to cancel" {
   })
 }
 
+// ## The phone
+
+const listening = "--listen 127.0.0.1:8090 --secret-file secret"
+
+fn with_phone(options: Str = "", story: fn(HostProcess)) {
+  with_alerts("{listening} {options}", story)
+}
+
+fn caller(sent_secret: Str) -> TestClient {
+  anonymous().with_header("authorization", "Bearer {sent_secret}")
+}
+
+// Sends a command from the phone, and returns the status and the lines of the answer.
+fn send(command: Str) -> (Int, List<Text>) {
+  reply = caller(right_secret).post("/command", command, :text)
+  expect reply.header("content-type").starts_with("text/plain")
+  (reply.status(), reply.body.lines().map(line => copy line))
+}
+
+fn kitchen_warning(id: Int) -> Text {
+  "WARNING: wet floor at kitchen. Shutting off in 2s unless you type `cancel`. "
+    + "From your phone, send `cancel {id}`."
+}
+
+const too_late = "Too late: the shutoff has begun. Once the water is off, you can type `reset`."
+
+test "with a phone, a warning ends with its own alert's id" {
+  with_phone(guard => {
+    wait_until(guard, 2.5s)
+    Peers.tap_is_on = false
+    wait_until(guard, 6s)
+    expect stop(guard) == (0, off_stop) and alert_ids(guard) == [1, 2, 3, 4, 5]
+    expect alert_texts() == [
+      "Watching the meter and 2 floor sensors.",
+      kitchen_warning(2),
+      "SHUTTING OFF: wet floor at kitchen, and nobody canceled.",
+      water_off,
+      off_stop,
+    ]
+  })
+}
+
+test "a cancel from the phone ends only the warning that it names" {
+  with_phone(guard => {
+    wait_until(guard, 500ms)
+    Peers.wet_floors.add("cellar")
+    wait_until(guard, 1s)
+    expect alert_texts()[2].starts_with("WARNING: wet floor at cellar")
+    expect alert_texts()[2].ends_with("`cancel 3`.")
+
+    canceled = "Canceled: kitchen will warn again if it's still wet in 15m."
+    expect send("cancel 2") == (200, [canceled])
+    for id in [2, 1, 99] { expect send("cancel {id}") == (200, [no_such_warning]) }
+    expect send("cancel") == (400, [commands.help])
+    wait_until(guard, 2.4s)
+    expect alert_ids(guard) == [1, 2, 3, 4] and alert_texts()[3] == canceled
+    expect guard.stdout().count(no_such_warning) == 3 and Peers.close_requests == 0
+
+    wait_until(guard, 2.8s)
+    expect alert_texts()[4].starts_with("SHUTTING OFF: wet floor at cellar")
+    expect send("cancel 3") == (200, [too_late])
+  })
+}
+
+test "a phone that's behind can't cancel a floor's next warning" {
+  with_phone("--recheck 1s", guard => {
+    wait_until(guard, 500ms)
+    expect send("cancel 2").0 == 200
+    wait_until(guard, 2s)
+    expect alert_ids(guard) == [1, 2, 3, 4] and alert_texts()[3] == kitchen_warning(4)
+    expect send("cancel 2") == (200, [no_such_warning])
+    wait_until(guard, 3.4s)
+    expect Peers.close_requests == 0
+    wait_until(guard, 3.8s)
+    expect Peers.close_requests == 1
+  })
+}
+
+test "the phone works while alerts fail, and is told how many wait" {
+  Peers.alert_status = 503
+  with_phone(guard => {
+    wait_until(guard, 2.5s)
+    Peers.tap_is_on = false
+    wait_until(guard, 3.5s)
+    status = "Status: the water is off; wet floor at kitchen; 4 alerts undelivered."
+    expect send(" Status\r\n") == (200, [status]) and says(guard, status)
+    expect send("reset") == (200, ["Reset: watching for leaks again. You can open the valve."])
+  })
+}
+
+test "the phone can snooze after the input has ended" {
+  Peers.tap_is_on = true
+  with_options(
+    "{short_times} --max-flow 1s --notify {peer_address("alerts")} {listening}",
+    guard => {
+      guard.close_input()
+      wait_until(guard, 1.5s)
+      expect says(guard, "Input has ended. Still watching, and taking commands from your phone.")
+      postponed = "The flow warning is postponed until the snooze ends."
+      expect send("snooze 1h")
+        == (200, ["Flow alarms are snoozed for 1h. A wet floor still warns.", postponed])
+      wait_until(guard, 5s)
+      expect alert_ids(guard) == [1, 2, 3] and Peers.close_requests == 0
+      expect alert_texts()[1].ends_with("`snooze 2h`. From your phone, send `cancel 2`.")
+      expect alert_texts()[2] == postponed
+
+      expect send("resume") == (200, ["The snooze is ended."])
+      expect says(guard, "From your phone, send `cancel 4`.")
+      expect send("cancel 4") == (200, ["Canceled: the water may run for another 1s."])
+    },
+  )
+}
+
+test "an answer leaves out the shutoff that began just as the command came" {
+  Peers.wet_floors.add("kitchen")
+  with_options("--warning 2s --poll 1h --notify {peer_address("alerts")} {listening}", guard => {
+    wait_until(guard, 1.9s)
+    expect send("resume") == (200, ["There's no snooze to end."])  // The next tick is 250 ms away.
+    wait_until(guard, 2.05s)
+    expect Peers.close_requests == 0 and send("cancel 2") == (200, [too_late])
+    expect says(guard, "SHUTTING OFF")
+  })
+}
+
+test "what's refused changes nothing and prints nothing, and idle callers hold up nothing" {
+  with_phone(guard => {
+    wait_until(guard, 500ms)
+    halves: [Str] = [
+      "",
+      "POST /comm",
+      "POST /command HTTP/1.1\r\nhost: h\r\ncontent-length: 8\r\n\r\ncan",
+    ]
+    for number in 0..50 { _ = write("idle {number}", halves[number % 3], 1ms) }
+    printed = guard.stdout()
+    strangers = [
+      anonymous(),
+      caller("correct-horse-batter"),
+      caller("{right_secret}2"),
+      caller("x"),
+    ]
+    for stranger in strangers {
+      for body in ["cancel 2", "status", "x".repeat(5000)] {
+        expect stranger.post("/command", body, :text).status() == 401
+      }
+
+      expect stranger.get("/command").status() == 401 and stranger.get("/").status() == 401
+    }
+
+    expect caller(right_secret).get("/command").status() == 404
+    expect caller(right_secret).post("/commands", "cancel 2", :text).status() == 404
+    for body in ["open", "", "cancel \n2", "cancel 2".pad_end(4097)] {
+      expect send(body) == (400, [commands.help])
+    }
+
+    expect guard.stdout() == printed and send("status".pad_end(4096)).0 == 200
+    wait_until(guard, 2.3s)
+    expect Peers.close_requests == 1
+    guard.signal(:term)
+    expect guard.wait_for_exit(100ms) == 3 and guard.stderr() == ""
+    expect not guard.stdout().contains(right_secret) and alert_ids(guard) == [1, 2, 3, 4]
+  })
+}
+
+test "a phone that can't be set up gives a reason, before any watching" {
+  with_phone(_ => {
+    write_file("short", "fifteen-letters\n{right_secret}")
+    write_file("empty", "")
+    free = "--notify http://n --listen 127.0.0.1:8091"
+    (options, reason) = each(
+      ("--notify http://n {listening}", "--listen"),
+      ("{free} --secret-file short", "at least 16 characters"),
+      ("{free} --secret-file empty", "at least 16 characters"),
+      ("{free} --secret-file missing", "no such file"),
+      (copy free, "come together"),
+      (copy "--notify http://n --secret-file secret", "come together"),
+      (copy "--listen 127.0.0.1:8091 --secret-file secret", "needs --notify"),
+    )
+    run = run_command("--meter http://m --valve http://v {options}")
+    expect run.exit_code == 2 and run.stdout == "" and run.stderr.contains(reason)
+    expect not run.stderr.contains("fifteen-letters")
+  })
+}
+
 // ## Starting and stopping
 
 test "each signal stops it cleanly, even while a device hangs" {
@@ -798,6 +986,30 @@ test "when a cancel races the countdown, the owner is told truly which won" {
 
     expect guard.stdout().contains("Canceled") == (Peers.close_requests == 0)
     expect guard.stdout().contains("Too late") == Peers.valve_is_closed
+  })
+}
+
+test "when phones and the keyboard race each other and the countdown, each gets its own answer" {
+  set_time_limit(120s)
+  with_phone(guard => {
+    wait_until(guard, 1.99s + 2ms * Sim.below(10))
+    sent = ["cancel 2", "status", "cancel 2", "resume"]
+    answers = simulate(only: [], () => {
+      guard.type_text("cancel 2\n")
+      tasks.map(sent, command => send(command))
+    })
+
+    wait(1s)
+    expect answers.all(answer => answer.0 == 200 and answer.1.size == 1)
+    expect answers[1].1[0].starts_with("Status") and answers[3].1 == ["There's no snooze to end."]
+    is_shut_off = Peers.close_requests > 0
+    for (_, lines) in [answers[0], answers[2]] {
+      expect (lines == [too_late]) == is_shut_off
+      expect is_shut_off or lines == [no_such_warning] or lines[0].starts_with("Canceled: kitchen")
+    }
+
+    expect guard.stdout().count("Canceled") == if is_shut_off { 0 } else { 1 }
+    expect guard.stdout().count(no_such_warning) == if is_shut_off { 0 } else { 2 }
   })
 }
 

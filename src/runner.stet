@@ -3,13 +3,15 @@
 import queue
 import sockets
 import tasks
+import server/mailbox { Ticket }
 import ./commands { Command }
-import ./controller { Controller, Event, Policy, Sensor }
+import ./controller { Controller, Event, Notice, Policy, Sensor }
 import ./devices { Device, Fault }
 import ./keyboard { Keyboard }
 import ./notifier { Notifier }
 import ./outbox { Alerts }
 import ./output { say }
+import ./phone { Calls, Phone }
 import ./silence { Silence }
 import ./warning_ids { WarningIds }
 import ./wording { Wording }
@@ -26,20 +28,21 @@ pub data Home {
   poll: Duration,
   policy: Policy,
   notifier: Notifier?,
+  phone: Phone?,
 }
 
 type Input =
   | event(Event)
   | answered(Sensor, Event)
   | missed(Sensor, Fault)
-  | command(Command)
+  | command(Command, caller: Ticket?)  // There's a caller if it came from the phone.
   | stop
 
 fn Input.as_event(self, ids: WarningIds) -> Event {
   match self {
-    :event(event) | :answered(_, event) | :command(:tell(event)) => event
-    :command(:cancel_id(id)) => :cancel_only(ids.sensor(id))
-    :missed(_, _) | :command(:status | :help) | :stop => :tick
+    :event(event) | :answered(_, event) | :command(:tell(event), _) => event
+    :command(:cancel_id(id), _) => :cancel_only(ids.sensor(id))
+    :missed(_, _) | :command(:status | :help, _) | :stop => :tick
   }
 }
 
@@ -82,10 +85,10 @@ fn control(home: Home, close_valve: fn(MonotonicTime)) -> Controller {
   // An event reaches the controller unchanged, and none is made up.
   claim before Controller.step(_, event, _) {
     last next_input returned input and match input {
-      :event(sent) | :answered(_, sent) | :command(:tell(sent)) => event == sent
-      :command(:cancel_id(id)) =>
+      :event(sent) | :answered(_, sent) | :command(:tell(sent), _) => event == sent
+      :command(:cancel_id(id), _) =>
         event is :cancel_only(named) and last WarningIds.sensor(_, id) returned named
-      :missed(_, _) | :command(:status | :help) | :stop => event is :tick
+      :missed(_, _) | :command(:status | :help, _) | :stop => event is :tick
     }
   }
 
@@ -100,23 +103,37 @@ fn control(home: Home, close_valve: fn(MonotonicTime)) -> Controller {
     match input {
       :answered(sensor, _) => if silence.note_answer(sensor) { say(words.answering_again(sensor)) }
       :missed(sensor, fault) => if silence.note_miss(sensor) { say(words.silent(sensor, fault)) }
-      :event(_) | :command(_) | :stop => {}
+      :event(_) | :command(_, _) | :stop => {}
     }
 
     outcome = state.step(input.as_event(ids), now)
+    var answer = ""
     for notice in outcome.notices {
-      if notice is :warning(sensor) { ids.note(sensor, Alerts.next_id()) }
-      say(words.notice(notice))
+      line = word_notice(home, words, notice, edit ids)
+      say(line)
+      if notice.is_answer() { answer.add("{line}\n") }
     }
 
     if outcome.closes_valve { close_valve(now) }
 
-    if input is :command(:status) {
-      say(words.status(state, silence.sensors(), now, Alerts.undelivered()))
+    if input is :command(:status, _) {
+      line = words.status(state, silence.sensors(), now, Alerts.undelivered())
+      say(line)
+      answer.add("{line}\n")
     }
 
+    if input is :command(_, some(caller)) { Calls.reply(caller, answer) }
     if input is :stop { return state }
   }
+}
+
+// A warning gets the id of the next alert, so the line has to be said at once.
+fn word_notice(home: Home, words: Wording, notice: Notice, edit ids: WarningIds) -> Text {
+  :warning(sensor) = notice else return words.notice(notice)
+  id = Alerts.next_id()
+  ids.note(sensor, id)
+  hint = if home.phone is none { "" } else { " From your phone, send `cancel {id}`." }
+  words.notice(notice) + hint
 }
 
 fn next_input() -> Input {
@@ -135,6 +152,7 @@ fn listen(home: Home, signals: sockets.SignalQueue) {
     () => poll(home, :meter),
     () => tasks.each_index(home.floors.size, floor => poll(home, :floor(floor))),
     () => hear_owner(home),
+    hear_phone,
     () => hear_signals(signals),
   )
 }
@@ -151,14 +169,24 @@ fn hear_signals(signals: sockets.SignalQueue) {
   }
 }
 
+fn hear_phone() {
+  while mailbox.receive(Calls) is some((caller, command)) { post(:command(command, caller)) }
+  Calls.close()
+}
+
 fn hear_owner(home: Home) {
   obey_each_line(home) catch e {
     if not tasks.is_canceled() { say("Commands can't be read: {e.unquoted()}.") }
   }
 
-  if not tasks.is_canceled() {
-    say("Input has ended. Still watching, but nothing can be canceled.")
-  }
+  if tasks.is_canceled() { return }
+  say(
+    if home.phone is none {
+      "Input has ended. Still watching, but nothing can be canceled."
+    } else {
+      "Input has ended. Still watching, and taking commands from your phone."
+    }
+  )
 }
 
 fn obey_each_line(home: Home) {
@@ -176,7 +204,7 @@ fn obey(home: Home, line: Str) {
   match commands.parse(line) {
     :help => say(commands.help)
     :cancel_id(_) if home.notifier is none => say(commands.help)  // Only alerts have ids.
-    command => post(:command(command))
+    command => post(:command(command, none))
   }
 }
 

@@ -140,6 +140,13 @@ pub fn Controller.step(edit self, event: Event, now: MonotonicTime) -> Outcome {
   // Reminders are counted from when the shutoff began, or began again, and none is repeated.
   claim promises.reminders_are_counted(old self, self, now)
 
+  // Nobody is sent to the main for nothing, or told of more time than has passed.
+  claim every length: Duration {
+    if result.notices.has(:still_trying(length)) {
+      @shutoff is some(current) and not promises.is_off(self) and length <= now - current.began
+    }
+  }
+
   // A reset ends a confirmed shutoff, and nothing else ends any.
   claim promises.reset_ends_shutoff(old self, self, event)
 

@@ -612,7 +612,7 @@ test "only three failures in a row are reported, and each such run is" {
 }
 
 test "reminders are sent until the water is off, and start over when it flows again" {
-  with_alerts(guard => {
+  with_phone(guard => {
     set_peer("valve", :status(503))
     wait_until(guard, 8.5s)
     Peers.tap_is_on = false
@@ -636,7 +636,7 @@ test "reminders are sent until the water is off, and start over when it flows ag
 
 test "an alert address that never answers holds up neither the valve nor a stop" {
   Peers.alert_delay = 1h
-  with_alerts(guard => {
+  with_alerts(each("", listening), guard => {
     wait_until(guard, 3.3s)  // The third failure comes after the last line.
     expect Peers.close_requests == 2
     guard.signal(:term)

@@ -21,6 +21,9 @@ pub fn Notifier.run(self) {
 }
 
 fn Notifier.deliver_each(self) {
+  // Only the oldest alert is ever sent.
+  claim before Notifier.deliver(_, alert) { last Alerts.oldest returned oldest and oldest == alert }
+
   var failures = 0
   while next_alert() is some(alert) {
     was_closed = Alerts.is_closed()
@@ -55,5 +58,7 @@ fn Notifier.deliver(self, alert: Alert) {
 
 // The outbox closes with the last line, which has to stay last.
 fn report(message: Str) {
+  claim before output.say(_) { Alerts.is_closed returned false }
+
   if not Alerts.is_closed() { say(message) }
 }

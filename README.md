@@ -17,10 +17,11 @@ device gets 2 s to answer, and the valve is asked again every 5 s. `--help` list
 | While it runs, type | To |
 |-|-|
 | `cancel` | cancel the warnings that are counting down |
+| `cancel 2` | with `--notify`, cancel just the warning that alert 2 announced |
 | `snooze 2h` | postpone flow alarms. A wet floor still warns |
 | `resume` | end a snooze early |
 | `reset` | end a confirmed shutoff, before you open the valve by hand |
-| `status` | see the warnings, the snooze, any silent sensors and, during a shutoff, the wet floors |
+| `status` | see the warnings, the snooze, any silent sensors or undelivered alerts and, during a shutoff, the wet floors |
 
 Ctrl-C, SIGTERM or SIGHUP stops it, and its last line says whether a shutoff is still unconfirmed.
 It exits with 3 if one is, and otherwise with 0. A wrong command line gives 2. Lines that
@@ -33,8 +34,40 @@ still freeze a `tee` that reads it, and you then see none of its lines.
 
 Started with `&`, it guards in the background, and takes commands after `fg`. To keep it running after
 you log out, use tmux, or `nohup` with other input: `mkfifo commands`, add `<> commands &` to the
-line above, and later `echo cancel > commands`. With no input at all it still guards, but nothing can
-be canceled.
+line above, and later `echo cancel > commands`. With no input at all it still guards, but only your
+phone can cancel.
+
+## Your phone
+**Alerts go out** with `--notify URL`. The first line, the last line, and any that begins `WARNING`,
+`Canceled`, `The flow warning`, `SHUTTING OFF`, `STILL TRYING`, `NO FLOW`, `WATER OFF`, `WET`, `Reset`,
+`SILENT` or `Readings from` is also sent there, as a POST:
+
+    {"id":3,"text":"2027-01-06T08:51:26.826177Z SHUTTING OFF: wet floor at cellar, and nobody canceled."}
+
+They go one at a time, in order. One that gets no 2xx within `--timeout` is sent again after `--retry`,
+and the third failure in a row prints `ALERTS FAILING`. At most 100 wait. Beyond that the oldest is
+dropped, which leaves a gap in the ids. After the last line they get one more `--timeout` in all.
+
+**Commands come in** with `--listen` and `--secret-file`, which need `--notify`. The secret is the
+file's first line, of at least 16 characters. Guesses aren't slowed down, so make it a random one.
+
+    (umask 077; head -c 18 /dev/urandom | base64 > secret)
+    out/leakguard … --notify http://192.168.1.9/alerts --listen 192.168.1.5:8090 --secret-file secret
+
+Each warning then ends with its id, as in ``From your phone, send `cancel 2`.`` From the phone, a
+cancel needs that id. The other commands are as you'd type them, and you get the lines that answer.
+
+    $ curl -H "Authorization: Bearer $(cat secret)" -d 'cancel 2' http://192.168.1.5:8090/command
+    Canceled: cellar will warn again if it's still wet in 15m.
+
+A wrong or missing secret gets 401, and another path or method 404. A bare `cancel`, or a body that's
+no command or is over 4,096 bytes, gets 400. A secret or an address that can't be used gives exit 2.
+
+**The limits:**
+- Commands are plain HTTP, so whoever can see the traffic can see the secret. Use them on a home
+  network or through a VPN, and never open the port to the internet.
+- An alert can arrive twice, with the same id and text.
+- Ids start over after a restart. So an id from before it can name a new warning: check the alert's time.
 
 ## Devices
 | Device | Request | Answer |
@@ -53,7 +86,10 @@ wording is there and in src/promises.stet.
 - A shutoff begins when a warning has run out, and never otherwise. It's announced once, with the
   sensor whose warning ran out first.
 - A warning is announced and lasts its full time. Only a cancel, a shutoff or, for flow, a snooze
-  ends it sooner. After "Canceled", it takes a whole new warning to shut the water off.
+  ends it sooner. After a bare `cancel` gets "Canceled", it takes a whole new warning to shut the
+  water off.
+- A cancel that names a sensor ends that sensor's warning, if it's still counting down, with the same
+  excuse or allowance as a bare one. It neither ends nor delays any other.
 - Outside a shutoff, a wet reading starts a warning whatever the snooze, unless you canceled that
   floor's warning less than `--recheck` ago and it hasn't read dry since.
 - During a shutoff, a wet reading is announced at once, and just once, unless that floor's previous
@@ -67,6 +103,8 @@ wording is there and in src/promises.stet.
 - `WATER OFF` is given once, when the shutoff is confirmed and the valve has accepted a request that
   was sent since it began, or began again. With the confirmation alone, `NO FLOW` is given once, and
   a `reset` gets the answer to check the valve.
+- A reminder is given whenever another `--remind` has passed since the shutoff began, or began again,
+  and its length is the latest multiple. None is given once the water is off, or after a `reset`.
 - Each notice of a warning, a cancel, a snooze, a shutoff or a reset is given once when it's true,
   and never otherwise.
 - No decision crashes or hangs, given a floor that exists.
@@ -85,20 +123,34 @@ src/main.stet.
   says that the water is off if the valve had accepted a request, and else that it may still be
   open. It also says if a warning was running.
 
+These hold of the alerts and the phone, in src/outbox.stet, src/notifier.stet, src/warning_ids.stet,
+src/phone.stet and src/secret.stet.
+- Alerts are numbered in order, and wait unchanged. One leaves the outbox only when it's noted as
+  delivered, or 100 newer ones wait.
+- Only the oldest is sent, and it's noted as delivered just when its request succeeded. That it's
+  tried again, and what the request holds, are only tested.
+- `cancel ID` names a sensor only if ID is the latest that was noted for it. That each warning's id is
+  noted, and is its alert's, is only tested.
+- A caller is signed in only once a hash has matched the secret's. That it's the hash of what the
+  caller sent, and that the server lets nobody else reach the command, are only tested.
+- The phone's route passes on only `cancel ID`, `snooze`, `resume`, `reset` or `status`.
+
 ## What's only tested
 - **Devices:** calling the right address, understanding its answer, and giving up on a slow one.
 - **Tasks:** that every reading reaches the controller and nothing else passes for one, that each
   decision starts from the one before, that the countdowns are looked at often and by the right
-  clock, that the valve is asked just when a request falls due, and that no device, input or stuck
-  output holds up the rest.
+  clock, that the valve is asked just when a request falls due, and that no device, input, alert
+  address, caller or stuck output holds up the rest.
 - **You:** reading options, commands and signals, and reporting silent sensors and the rest of
   the `status`, with its wet floors.
+- **The phone:** which lines are alerts and which are answers, the reports of failing alerts, their
+  last `--timeout`, reading the secret, and each refusal's status.
 - **Output:** the words and order of notices, and printing them. The stop's proof ends where the
   last line is handed over for printing and the exit code is returned to `main`.
 
 src/main.tests runs the whole program against a fake house, with slow devices, races and network
 faults. test/run.py runs it with real sockets, signals, job control, stuck or broken output and
 floods of input. test/keys.py presses Ctrl-Z and Ctrl-D at a real terminal, and test/answers.py sends
-answers that stall or are damaged.
+answers that stall or are damaged. test/phone.py sends odd requests, idle callers and floods of calls.
 
 That a reading or a notice names a floor that exists is checked at run time.

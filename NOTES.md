@@ -77,8 +77,8 @@
 - A `WARNING`, a `SHUTTING OFF` or a reminder is never part of the phone's answer, even the warning
   that a `resume` lets begin. It comes as an alert.
 - A phone's command may have blanks and a line end around it. An empty body, or two lines, gets 400.
-- What can't be read as HTTP gets 401, since no secret was seen. Once a stop has begun, a command from
-  the phone gets 503 or no answer.
+- What can't be read as HTTP gets 401, and so does a web page's request from another site with a
+  cookie, even with the secret. Once a stop has begun, a command gets 503 or no answer.
 - At most 100 callers are connected at once, so that the devices always have sockets. Beyond that, an
   idle or slow one is closed to make room.
 - A secret is unusable if it isn't UTF-8, has a control character in it, or its line is over 16 KiB.

@@ -7,7 +7,6 @@ import tasks
 import server/auth
 import server/http { SignedIn }
 import server/mailbox
-import server/origins
 import server/verbs { Verbs }
 import ./commands { Command }
 import ./secret { Secret }
@@ -52,7 +51,6 @@ fn Phone.serve(self) {
     max_path_bytes: 32_768,  // Any path that fits among the headers gets as far as the secret.
     any_host: http.any_host(),  // The phone may know this machine by any name.
     unlimited_guesses: http.allow_unlimited_guesses(),  // A wrong secret always gets 401.
-    cross_site_writes: origins.allow_cross_site_writes(),  // No cookie signs anyone in.
   }
 
   with Log = Unheeded {}, net.Signal = Unheeded {} {

@@ -75,8 +75,9 @@ def odd_requests_get_the_promised_status():
         for wrong in ["", "authorization: Bearer x\r\n", f"authorization: Basic {SECRET}\r\n"]:
             assert call(start, wrong, body)[0] == 401, start
 
-    from_a_page = "origin: http://other.example\r\ncookie: a=b\r\nsec-fetch-site: cross-site\r\n"
-    assert call(headers=from_a_page, body="cancel 2")[0] == 401
+    from_a_page = "origin: http://other.example\r\nsec-fetch-site: cross-site\r\n"
+    for headers in ["", "cookie: a=b\r\n", "cookie: a=b\r\n" + SIGNED]:
+        assert call(headers=from_a_page + headers, body="cancel 2")[0] == 401
     assert call(headers=from_a_page + SIGNED, body="cancel 2")[1].startswith("Canceled: kitchen")
     assert stop(guard) == 0 and guard.stderr.read() == ""
     said = [line for line in guard.stdout if "Input has ended" not in line]

@@ -121,13 +121,12 @@ pub spec fn flow_is_timed(
   now: MonotonicTime,
 ) -> Bool {
   if not is_guarding(was, next) { return next.flow.running_since is none }
+  starts_over =
+    cancels_flow(event) and was.flow.warning_ends is not none and was.flow.running_since is not none
   match event {
     :meter_read(true, _) => next.flow.running_since == (was.flow.running_since else now)
     :meter_read(false, _) => next.flow.running_since is none
-    _
-      if cancels_flow(event)
-        and was.flow.warning_ends is not none
-        and was.flow.running_since is not none => next.flow.running_since == now
+    _ if starts_over => next.flow.running_since == now
     else => next.flow.running_since == was.flow.running_since
   }
 }

@@ -1,14 +1,13 @@
 # Notes
 
 ## Open questions
-- **Should a bare `cancel` from the phone get words of its own?** It gets 400 and the help, like any
-  body that's no command. The help is unchanged, so it names `cancel` and not `cancel ID`.
+None.
 
 ## What must always hold
 1. My water is never shut off without a full warning that I could have canceled.
 2. If I don't cancel a warning, the valve is told to close.
 3. A wet floor warns me at once, even during a snooze.
-4. Water that runs too long warns me, and a snooze only postpones that.
+4. Water that stays above `--trickle` for too long warns me, and a snooze only postpones that.
 5. I'm told "WATER OFF" or "the water is off" only when a fresh reading has shown no flow and the
    valve has accepted a request. Until then the controller keeps trying, whatever the valve says.
 6. A device that hangs, a flood of input or a screen that nobody reads never holds up the rest.
@@ -20,12 +19,15 @@
 11. Nobody without my secret can give a command, and a cancel from my phone ends only the warning
     that it names. The secret is never printed or sent.
 12. Neither a dead alert address nor any caller holds up a warning, the valve or a stop.
+13. A trickle, which is a reading above 0 and no more than `--trickle`, never starts a flow warning,
+    however long it lasts.
 
 ## Other rules
 - A floor that's still wet after a cancel is excused until it reads dry, or for `--recheck` at most,
   and then warns again. Other sensors aren't excused.
 - Water that's still running after a cancel gets a whole new `--max-flow`, counted from the cancel.
-- A warning doesn't end when the floor dries or the water stops. Only the owner ends one.
+- A warning doesn't end when the floor dries, or the water stops or slows to a trickle. Only the
+  owner ends one.
 - A snooze withdraws a flow warning that has begun. If the water has run too long when the snooze
   ends, a whole new countdown starts then. Snoozed time counts as running.
 - The valve isn't checked before it's needed, since its only request closes it. A wrong address or a
@@ -37,6 +39,7 @@
   the valve by hand. It ends the requests, though one that's under way may still close the valve.
 - A confirmed shutoff stays in force until `reset`. Any flow before that makes it unconfirmed again:
   the valve is told to close with no new warning, and the reading and the acceptance are needed anew.
+- To a shutoff, a trickle is flow (rule 5). It confirms none, and makes a confirmed one unconfirmed.
 - A meter that goes silent after a confirmed shutoff is reported, and the shutoff stays confirmed.
 - Nothing is saved, so after a restart a leak has to be noticed again, and gets a new warning.
 - Each sensor has a countdown of its own, and the first to run out starts the shutoff.
@@ -48,9 +51,9 @@
 - During a shutoff, `status` lists each floor whose latest reading is wet, in command-line order,
   straight after its first part.
 - A new snooze replaces the one before it, even if it's shorter.
-- Running water is timed from the first reading that shows it, until one that shows none. So if the
-  meter goes silent while water runs, the warning still comes, and comes again after each cancel.
-  Otherwise silence starts no warning.
+- Running water is timed from the first reading above `--trickle`, until one that isn't, and only
+  meanwhile does `status` say `water running for`. So if the meter goes silent while water runs, the
+  warning still comes, and comes again after each cancel. Otherwise silence starts no warning.
 - A sensor is silent after three missed readings in a row. A late, failed or garbled answer is a miss.
   One that isn't whole within `--timeout` "took too long", however much of it came.
 - Changing the machine's date moves no countdown. Time that the machine spends asleep isn't counted.
@@ -77,6 +80,8 @@
 - A `WARNING`, a `SHUTTING OFF` or a reminder is never part of the phone's answer, even the warning
   that a `resume` lets begin. It comes as an alert.
 - A phone's command may have blanks and a line end around it. An empty body, or two lines, gets 400.
+- A bare `cancel` from the phone changes and prints nothing, and its 400 says to send `cancel ID`.
+  Any other 400 has the help.
 - What can't be read as HTTP gets 401, and so does a web page's request from another site with a
   cookie, even with the secret. Once a stop has begun, a command gets 503 or no answer.
 - At most 100 callers are connected at once, so that the devices always have sockets. Beyond that, an

@@ -60,8 +60,9 @@ cancel needs that id. The other commands are as you'd type them, and you get the
     $ curl -H "Authorization: Bearer $(cat secret)" -d 'cancel 2' http://192.168.1.5:8090/command
     Canceled: cellar will warn again if it's still wet in 15m.
 
-A wrong or missing secret gets 401, and another path or method 404. A bare `cancel`, or a body that's
-no command or is over 4,096 bytes, gets 400. A secret or an address that can't be used gives exit 2.
+A wrong or missing secret gets 401, and another path or method 404. A bare `cancel` gets 400, and is
+told to send `cancel ID`. A body that's no command or is over 4,096 bytes gets 400 and the help.
+A secret or an address that can't be used gives exit 2.
 
 **The limits:**
 - Commands are plain HTTP, so whoever can see the traffic can see the secret. Use them on a home

@@ -704,6 +704,7 @@ fn kitchen_warning(id: Int) -> Text {
 }
 
 const too_late = "Too late: the shutoff has begun. Once the water is off, you can type `reset`."
+const needs_id = "From your phone, send `cancel ID`, with the id that the warning gave."
 
 test "with a phone, a warning ends with its own alert's id" {
   with_phone(guard => {
@@ -732,7 +733,7 @@ test "a cancel from the phone ends only the warning that it names" {
     canceled = "Canceled: kitchen will warn again if it's still wet in 15m."
     expect send("cancel 2") == (200, [canceled])
     for id in [2, 1, 99] { expect send("cancel {id}") == (200, [no_such_warning]) }
-    expect send("cancel") == (400, [commands.help])
+    expect send("cancel") == (400, [needs_id])
     wait_until(guard, 2.4s)
     expect alert_ids(guard) == [1, 2, 3, 4] and alert_texts()[3] == canceled
     expect guard.stdout().count(no_such_warning) == 3 and Peers.close_requests == 0
@@ -740,6 +741,24 @@ test "a cancel from the phone ends only the warning that it names" {
     wait_until(guard, 2.8s)
     expect alert_texts()[4].starts_with("SHUTTING OFF: wet floor at cellar")
     expect send("cancel 3") == (200, [too_late])
+  })
+}
+
+test "a bare cancel from the phone is told to name its warning, which goes on meanwhile" {
+  Peers.wet_floors.add("kitchen")
+  with_options("{short_times} --notify {peer_address("alerts")} {listening}", guard => {
+    wait_until(guard, 1s)
+    printed = guard.stdout()
+    for body in ["cancel", " Cancel\r\n"] { expect send(body) == (400, [needs_id]) }
+    for body in ["open", "cancel ID", "cancel\ncancel", "cancel".pad_end(4097)] {
+      expect send(body) == (400, [commands.help])
+    }
+
+    expect caller("wrong-horse-battery").post("/command", "cancel", :text).status() == 401
+    wait(100ms)
+    expect guard.stdout() == printed
+    expect send("cancel 2")
+      == (200, ["Canceled: kitchen will warn again if it's still wet in 15m."])
   })
 }
 

@@ -126,14 +126,19 @@ fn obey(_: SignedIn<Text>, body: http.Body) -> http.Response {
   }
 
   command = parse(body.bytes) else return no_command()
+
+  // The phone may be behind, so a cancel from there has to name its warning.
+  if command is :tell(:cancel) {
+    return http.text(400, "From your phone, send `cancel ID`, with the id that the warning gave.\n")
+  }
+
   http.text(200, mailbox.call(Calls, command))
 }
 
 fn no_command() -> http.Response { http.text(400, "{commands.help}\n") }
 
-// The phone may be behind, so a cancel from there has to name its warning.
 fn parse(body: [u8]) -> Command? {
   line = (try body.utf8()).trim()
   command = commands.parse(line)
-  if line.has('\n') or command is :help | :tell(:cancel) { none } else { command }
+  if line.has('\n') or command is :help { none } else { command }
 }

@@ -1,6 +1,6 @@
 // The controller's rules. They take an event and the time, and reach nothing outside.
 import ./floors { FloorAlarm }
-import ./flow { FlowAlarm }
+import ./flow { FlowAlarm, Rate }
 import ./promises
 import ./shutoff { Shutoff }
 
@@ -20,7 +20,7 @@ pub type Sensor = meter | floor(Size)
 pub type Event =
   | tick  // Only time has passed.
   | floor_read(floor: Size, is_wet: Bool)
-  | meter_read(is_flowing: Bool, asked_at: MonotonicTime)
+  | meter_read(rate: Rate, asked_at: MonotonicTime)
   | valve_accepted(sent_at: MonotonicTime)
   | cancel
   | cancel_only(Sensor?)  // It's none for an id that isn't any sensor's latest.
@@ -123,7 +123,8 @@ pub fn Controller.step(edit self, event: Event, now: MonotonicTime) -> Outcome {
   claim every floor: Size { promises.reading_is_kept(old self, self, floor, event) }
 
   // Water that was last seen running is never forgotten, whatever the owner types.
-  claim if old @flow.running_since is not none and event is not :meter_read(false, _) {
+  claim if old @flow.running_since is not none
+      and not (event is :meter_read(rate, _) and rate == 0.0) {
     @flow.running_since is not none or @shutoff is not none
   }
 
@@ -229,7 +230,7 @@ fn Controller.guard(edit self, event: Event, now: MonotonicTime, edit notices: L
     :floor_read(floor, is_wet) => {
       if @floors[floor].read(is_wet, now, @policy.warning) { notices.push(:warning(:floor(floor))) }
     }
-    :meter_read(is_flowing, _) => @flow.read(is_flowing, now)
+    :meter_read(rate, _) => @flow.read(rate > 0.0, now)
     :cancel => @cancel(now, edit notices)
     :cancel_only(named) => notices.push(@cancel_only(named, now))
     :snooze(length) => {
@@ -308,7 +309,7 @@ fn Controller.follow_shutoff(
   edit current = @shutoff else panic("there's a shutoff to follow")
   earlier = current.progress()
   match event {
-    :meter_read(is_flowing, asked_at) => current.read_meter(is_flowing, asked_at, now)
+    :meter_read(rate, asked_at) => current.read_meter(rate > 0.0, asked_at, now)
     :valve_accepted(sent_at) => current.note_accepted(sent_at)
     :cancel | :cancel_only(_) | :snooze(_) => notices.push(:too_late)
     :resume => return @resume(now, edit notices)

@@ -14,8 +14,8 @@ fn says(notices: List<Notice>) -> Outcome { Outcome { closes_valve: false, notic
 
 fn closes(notices: List<Notice>) -> Outcome { Outcome { closes_valve: true, notices } }
 
-fn Controller.meter(edit self, is_flowing: Bool, time: Duration) -> Outcome {
-  @step(:meter_read(is_flowing, at(time)), at(time))
+fn Controller.meter(edit self, rate: Rate, time: Duration) -> Outcome {
+  @step(:meter_read(rate, at(time)), at(time))
 }
 
 // Its shutoff began at one minute.
@@ -29,8 +29,8 @@ fn shutting_off() -> Controller {
 // Its water has run since the start, and its warning began at 31 minutes.
 fn running_too_long() -> Controller {
   var controller = home()
-  _ = controller.meter(true, 0s)
-  _ = controller.meter(true, 31m)
+  _ = controller.meter(8.0, 0s)
+  _ = controller.meter(8.0, 31m)
   controller
 }
 
@@ -52,7 +52,7 @@ test "a second wet floor has its own warning, and doesn't put off the first" {
 
 test "of warnings that run out between two ticks, the shutoff names the first" {
   var controller = home()
-  _ = controller.meter(true, 0s)
+  _ = controller.meter(8.0, 0s)
   _ = controller.step(cellar_wet, at(30m - 5ms))
   _ = controller.step(kitchen_wet, at(30m))
   if each(false, true) {
@@ -106,33 +106,39 @@ test "a cancel that names a floor excuses just that one" {
 
 test "water may run for just as long as the owner allows" {
   var controller = home()
-  _ = controller.meter(true, 0s)
-  expect controller.meter(true, 30m) == says([])
-  expect controller.meter(true, 30m + 1us) == says([:warning(:meter)])
-  expect controller.meter(each(true, false), 31m) == says([])
+  _ = controller.meter(8.0, 0s)
+  expect controller.meter(8.0, 30m) == says([])
+  expect controller.meter(8.0, 30m + 1us) == says([:warning(:meter)])
+  expect controller.meter(each(8.0, 0.0), 31m) == says([])
   expect controller.step(:tick, at(31m + 1us)) == closes([:shutting_off(:meter)])
+}
+
+test "any rate above zero is flow" {
+  var controller = home()
+  _ = controller.meter(each(12.0, 0.001), 0s)
+  expect controller.step(:tick, at(31m)) == says([:warning(:meter)])
 }
 
 test "a break in the flow starts its time again" {
   var controller = home()
-  _ = controller.meter(true, 0s)
-  _ = controller.meter(false, 29m)
-  _ = controller.meter(true, 30m)
-  expect controller.meter(true, 60m) == says([])
+  _ = controller.meter(8.0, 0s)
+  _ = controller.meter(0.0, 29m)
+  _ = controller.meter(8.0, 30m)
+  expect controller.meter(8.0, 60m) == says([])
 }
 
 test "a meter that goes silent while water runs still leads to a warning" {
   var controller = home()
-  _ = controller.meter(true, 0s)
+  _ = controller.meter(8.0, 0s)
   expect controller.step(:tick, at(31m)) == says([:warning(:meter)])
 }
 
 test "canceling a flow warning gives the water a whole new allowance" {
   var controller = running_too_long()
   expect controller.step(:cancel, at(31m)) == says([:canceled(:meter)])
-  _ = controller.meter(true, 32m)
-  expect controller.meter(true, 61m) == says([])
-  expect controller.meter(true, 61m + 1us) == says([:warning(:meter)])
+  _ = controller.meter(8.0, 32m)
+  expect controller.meter(8.0, 61m) == says([])
+  expect controller.meter(8.0, 61m + 1us) == says([:warning(:meter)])
 }
 
 test "a cancel that names the flow gives it a new allowance, and leaves a floor's warning" {
@@ -141,20 +147,20 @@ test "a cancel that names the flow gives it a new allowance, and leaves a floor'
   expect controller.step(:cancel_only(:meter), at(31m)) == says([:canceled(:meter)])
   expect controller.warnings() == [(kitchen, at(32m))]
   expect controller.step(:cancel_only(kitchen), at(31m + 1s)) == says([:canceled(kitchen)])
-  expect controller.meter(true, 61m) == says([])
-  expect controller.meter(true, 61m + 1us) == says([:warning(:meter)])
+  expect controller.meter(8.0, 61m) == says([])
+  expect controller.meter(8.0, 61m + 1us) == says([:warning(:meter)])
 }
 
 test "a cancel doesn't start timing water that has stopped" {
   var controller = running_too_long()
-  _ = controller.meter(false, 31m)
+  _ = controller.meter(0.0, 31m)
   expect controller.step(:cancel, at(31m)) == says([:canceled(:meter)])
   expect controller.step(:tick, at(2h)) == says([])
 }
 
 test "a flow warning that begins just as a floor's is canceled is told last, and stands" {
   var controller = home()
-  _ = controller.meter(true, 0s)
+  _ = controller.meter(8.0, 0s)
   _ = controller.step(kitchen_wet, at(30m))
   expect controller.step(:cancel, at(30m + 1us)) == says([:canceled(kitchen), :warning(:meter)])
   expect controller.step(:tick, at(31m)) == says([])
@@ -163,9 +169,9 @@ test "a flow warning that begins just as a floor's is canceled is told last, and
 
 test "canceling a floor's warning gives the water no more time" {
   var controller = home()
-  _ = controller.meter(true, 0s)
+  _ = controller.meter(8.0, 0s)
   for event in [kitchen_wet, :cancel] { _ = controller.step(event, at(29m)) }
-  expect controller.meter(true, 31m) == says([:warning(:meter)])
+  expect controller.meter(8.0, 31m) == says([:warning(:meter)])
 }
 
 // ## Snoozes
@@ -173,7 +179,7 @@ test "canceling a floor's warning gives the water no more time" {
 test "a snooze postpones a flow warning until it ends" {
   var controller = running_too_long()
   expect controller.step(:snooze(2h), at(31m)) == says([:snoozed(2h), :warning_postponed])
-  expect controller.meter(true, 151m - 1us) == says([])
+  expect controller.meter(8.0, 151m - 1us) == says([])
   expect controller.step(:tick, at(151m)) == says([:warning(:meter)])
   expect controller.step(:tick, at(152m)) == closes([:shutting_off(:meter)])
 }
@@ -181,7 +187,7 @@ test "a snooze postpones a flow warning until it ends" {
 test "water that stops during a snooze raises no warning" {
   var controller = running_too_long()
   _ = controller.step(:snooze(2h), at(31m))
-  _ = controller.meter(false, 1h)
+  _ = controller.meter(0.0, 1h)
   expect controller.step(:tick, at(3h)) == says([])
 }
 
@@ -206,22 +212,22 @@ test "a snooze neither delays nor ends a wet floor's warning, nor stops a shutof
 test "the valve's word doesn't end the retries, and a fresh reading does" {
   var controller = shutting_off()
   expect controller.step(:valve_accepted(at(1m)), at(61s)) == says([])
-  expect controller.step(:meter_read(false, at(59s)), at(65s)) == closes([])
-  expect controller.meter(false, 66s) == says([:water_off])
+  expect controller.step(:meter_read(0.0, at(59s)), at(65s)) == closes([])
+  expect controller.meter(0.0, 66s) == says([:water_off])
   expect controller.step(:tick, at(1h)) == says([])
 }
 
 test "flow after a confirmed shutoff closes the valve with no new warning" {
   var controller = shutting_off()
-  _ = controller.meter(false, 61s)
-  expect controller.meter(true, 62s) == closes([:flowing_again])
+  _ = controller.meter(0.0, 61s)
+  expect controller.meter(8.0, 62s) == closes([:flowing_again])
 }
 
 test "an acceptance that's left over from before the water flowed again doesn't call it off" {
   var controller = shutting_off()
-  expect controller.meter(false, 61s) == says([:no_flow])
-  _ = controller.meter(true, 62s)
-  expect controller.meter(false, 63s) == says([:no_flow])
+  expect controller.meter(0.0, 61s) == says([:no_flow])
+  _ = controller.meter(8.0, 62s)
+  expect controller.meter(0.0, 63s) == says([:no_flow])
   expect controller.step(:valve_accepted(at(1m)), at(64s)) == says([])
   expect controller.step(:valve_accepted(at(62s)), at(65s)) == says([:water_off])
 }
@@ -248,7 +254,7 @@ test "only a confirmed shutoff can be reset, and then the floors are watched aga
   is_accepted = each(true, false)
   if is_accepted { _ = controller.step(:valve_accepted(at(1m)), at(1m)) }
   expect controller.step(:reset, at(61s)) == says([:not_off_yet])
-  _ = controller.meter(false, 62s)
+  _ = controller.meter(0.0, 62s)
   expect controller.step(:reset, at(63s))
     == says([if is_accepted { :was_reset } else { :was_reset_unheard }])
   expect controller.step(:reset, at(64s)) == says([:nothing_to_reset])
@@ -261,7 +267,7 @@ test "a reminder comes at each multiple, even with no flow, until the water is o
   var controller = shutting_off()
   expect controller.step(:tick, at(3m - 1us)) == closes([])
   expect controller.step(:tick, at(3m)) == says([:still_trying(2m)])
-  expect controller.meter(false, 3m) == says([:no_flow])
+  expect controller.meter(0.0, 3m) == says([:no_flow])
   expect controller.step(:tick, at(5m + 200ms)) == closes([:still_trying(4m)])
   expect controller.step(:tick, at(7m)) == closes([:still_trying(6m)])
 
@@ -273,8 +279,8 @@ test "a reminder comes at each multiple, even with no flow, until the water is o
 
 test "water that flows again starts the reminders over" {
   var controller = shutting_off()
-  expect controller.meter(false, 5m) == closes([:no_flow, :still_trying(4m)])
-  expect controller.meter(true, 8m) == closes([:flowing_again])
+  expect controller.meter(0.0, 5m) == closes([:no_flow, :still_trying(4m)])
+  expect controller.meter(8.0, 8m) == closes([:flowing_again])
   expect controller.step(:tick, at(10m - 1us)) == closes([])
   expect controller.step(:tick, at(10m)) == says([:still_trying(2m)])
 }

@@ -1,6 +1,7 @@
 // The meter, the floor sensors, the valve and the receiver of alerts. Each is one HTTP address.
 import json { Json }
 import web
+import ./flow { Rate }
 
 // Why a device gave no usable answer.
 pub type Fault = too_slow | unreachable | status(u16) | garbled
@@ -28,12 +29,9 @@ pub fn Device.new(address: Url, timeout: Duration) -> Device {
   Device { api: web.Client { site: web.site(address), timeout, network } }
 }
 
-pub fn Device.is_flowing(self) -> Bool {
-  rate = @read<MeterAnswer>().liters_per_minute
-
+pub fn Device.rate(self) -> Rate {
   // A meter may send -1 or "NaN" for an error of its own.
-  if rate < 0.0 or not rate.is_finite() { fail Fault.garbled }
-  rate != 0.0
+  Rate.of(@read<MeterAnswer>().liters_per_minute) else fail Fault.garbled
 }
 
 pub fn Device.is_wet(self) -> Bool { @read<FloorAnswer>().wet }

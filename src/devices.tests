@@ -6,18 +6,18 @@ fn answering(status: u16, body: Str) -> web.FakeHttp {
   web.FakeHttp { replies: [web.reply(status, body)] }
 }
 
-fn meter_says(body: Str, status: u16 = 200) -> Bool {
-  with Http = answering(status, body) { device().is_flowing() }
+fn meter_says(body: Str, status: u16 = 200) -> Rate {
+  with Http = answering(status, body) { device().rate() }
 }
 
 fn floor_says(body: Str) -> Bool {
   with Http = answering(200, body) { device().is_wet() }
 }
 
-test "any rate above zero is flow" {
-  expect meter_says(`{"liters_per_minute": 12}`)
-  expect meter_says(`{"liters_per_minute": 0.001, "battery": 80}`)
-  expect not meter_says(each(`{"liters_per_minute": 0}`, `{"liters_per_minute": 0.0}`))
+test "a rate is read just as the meter gave it" {
+  expect meter_says(`{"liters_per_minute": 12}`) == 12.0
+  expect meter_says(`{"liters_per_minute": 0.001, "battery": 80}`) == 0.001
+  expect meter_says(each(`{"liters_per_minute": 0}`, `{"liters_per_minute": 0.0}`)) == 0.0
 }
 
 test "a damaged answer never passes for no flow" {

@@ -1,5 +1,8 @@
 // The alarm for water that runs too long.
 
+// In liters per minute.
+pub type Rate = F64 where 0.0 <= it and it.is_finite(), "has to be a number of 0 or more"
+
 pub type FlowAlarm {
   // When the present stretch of flow was first read, or its warning was last canceled.
   pub readonly running_since: MonotonicTime? = none,

@@ -124,8 +124,9 @@ pub spec fn flow_is_timed(
   starts_over =
     cancels_flow(event) and was.flow.warning_ends is not none and was.flow.running_since is not none
   match event {
-    :meter_read(true, _) => next.flow.running_since == (was.flow.running_since else now)
-    :meter_read(false, _) => next.flow.running_since is none
+    :meter_read(rate, _) if rate > 0.0 =>
+      next.flow.running_since == (was.flow.running_since else now)
+    :meter_read(_, _) => next.flow.running_since is none
     _ if starts_over => next.flow.running_since == now
     else => next.flow.running_since == was.flow.running_since
   }
@@ -188,7 +189,7 @@ pub spec fn confirming_needs_fresh_reading(
   }
 
   should_be_confirmed = match event {
-    :meter_read(is_flowing, asked_at) => not is_flowing and (is_confirmed(was) or asked_at > began)
+    :meter_read(rate, asked_at) => rate == 0.0 and (is_confirmed(was) or asked_at > began)
     else => is_confirmed(was)
   }
 
@@ -287,7 +288,7 @@ pub spec fn notice_is_truthful(
       and next.shutoff is not none
     :no_flow => may_be_open(next) and not may_be_open(was)
     :water_off => is_off(next) and not is_off(was)
-    :flowing_again => is_confirmed(was) and event is :meter_read(true, _)
+    :flowing_again => is_confirmed(was) and event is :meter_read(rate, _) and rate > 0.0
     :was_reset => event is :reset and is_off(was)
     :was_reset_unheard => event is :reset and may_be_open(was)
     :nothing_to_reset => event is :reset and is_guarding(was, next)

@@ -238,15 +238,13 @@ fn read(home: Home, sensor: Sensor) -> Event {
 
 fn read_meter(meter: Device) -> Event {
   // A reading is dated from before it was asked for, however late it's answered.
-  claim before read_clock() { Device.is_flowing never called }
+  claim before read_clock() { Device.rate never called }
   claim if succeeds {
-    result is :meter_read(is_flowing, time)
-      and read_clock returned time
-      and Device.is_flowing returned is_flowing
+    result is :meter_read(rate, time) and read_clock returned time and Device.rate returned rate
   }
 
   asked_at = read_clock()
-  :meter_read(meter.is_flowing(), asked_at)
+  :meter_read(meter.rate(), asked_at)
 }
 
 // Claims name this and not the Clock, which the HTTP client reads too.

@@ -70,7 +70,7 @@ test "the status has each warning, the flow, the snooze and the silent sensors" 
   var state = Controller(policy, 2)
   expect words.status(state, [], at(0s)) == "Status: watching."
 
-  _ = state.step(:meter_read(true, at(0s)), at(0s))
+  _ = state.step(:meter_read(8.0, at(0s)), at(0s))
   _ = state.step(:snooze(2h), at(0s))
   _ = state.step(:floor_read(1, true), at(5m))
   expect words.status(state, [:floor(0)], at(5m + 10s))
@@ -79,7 +79,7 @@ test "the status has each warning, the flow, the snooze and the silent sensors" 
 
   _ = state.step(:resume, at(6m))
   expect words.status(state, [], at(6m)) == "Status: shutoff UNCONFIRMED; wet floor at cellar."
-  _ = state.step(:meter_read(false, at(7m)), at(7m))
+  _ = state.step(:meter_read(0.0, at(7m)), at(7m))
   expect words.status(state, [], at(7m))
     == "Status: no flow, but the valve may still be open; wet floor at cellar."
   _ = state.step(:valve_accepted(at(6m)), at(7m))

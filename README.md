@@ -14,6 +14,12 @@ Build it with `stet release -o out/leakguard`, and run it with your devices' add
 By default water may run for 30 minutes, a warning lasts for one, sensors are read every 2 s, a
 device gets 2 s to answer, and the valve is asked again every 5 s. `--help` lists the options.
 
+If something such as a water filter draws a little for hours, add `--trickle 0.3`, in liters per
+minute. A reading of that or less doesn't count toward `--max-flow`, and the next one above it starts
+the time from zero. It's 0 by default. **A leak that's no faster than `--trickle` gets no flow warning,**
+so only a wet floor can catch it. A trickle doesn't end a warning that has begun, and during a shutoff
+it's still flow: `WATER OFF` takes a reading of 0.
+
 | While it runs, type | To |
 |-|-|
 | `cancel` | cancel the warnings that are counting down |
@@ -96,7 +102,8 @@ wording is there and in src/promises.stet.
 - During a shutoff, a wet reading is announced at once, and just once, unless that floor's previous
   reading was wet too. It starts no countdown, and changes neither the requests nor the confirmation.
 - Outside a shutoff, water that has run too long starts a warning as soon as no snooze is in force.
-  It's timed until a reading shows no flow, and a cancel of its warning only starts the time over.
+  It's timed from a reading above `--trickle` until one that isn't, and a cancel of its warning only
+  starts the time over.
 - A shutoff is confirmed only after a reading of no flow that was asked for after the shutoff
   began, and only until one shows flow. You're then told, and a request to close is due at once.
 - A request to close falls due every `--retry`, until the shutoff is confirmed and the valve has

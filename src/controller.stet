@@ -8,6 +8,7 @@ pub type Length = Duration where it > 0s, "has to be longer than 0s"
 
 pub data Policy {
   max_flow: Length,  // how long water may run without a break
+  trickle: Rate,     // the fastest flow that isn't timed toward max_flow
   warning: Length,   // how long the owner has to cancel
   recheck: Length,   // how long a cancel excuses a floor that stays wet
   retry: Length,     // the time between requests to the valve
@@ -124,7 +125,7 @@ pub fn Controller.step(edit self, event: Event, now: MonotonicTime) -> Outcome {
 
   // Water that was last seen running is never forgotten, whatever the owner types.
   claim if old @flow.running_since is not none
-      and not (event is :meter_read(rate, _) and rate == 0.0) {
+      and not (event is :meter_read(rate, _) and rate <= @policy.trickle) {
     @flow.running_since is not none or @shutoff is not none
   }
 
@@ -230,7 +231,7 @@ fn Controller.guard(edit self, event: Event, now: MonotonicTime, edit notices: L
     :floor_read(floor, is_wet) => {
       if @floors[floor].read(is_wet, now, @policy.warning) { notices.push(:warning(:floor(floor))) }
     }
-    :meter_read(rate, _) => @flow.read(rate > 0.0, now)
+    :meter_read(rate, _) => @flow.read(rate > @policy.trickle, now)
     :cancel => @cancel(now, edit notices)
     :cancel_only(named) => notices.push(@cancel_only(named, now))
     :snooze(length) => {
@@ -309,6 +310,7 @@ fn Controller.follow_shutoff(
   edit current = @shutoff else panic("there's a shutoff to follow")
   earlier = current.progress()
   match event {
+    // Even a trickle shows that the water isn't off.
     :meter_read(rate, asked_at) => current.read_meter(rate > 0.0, asked_at, now)
     :valve_accepted(sent_at) => current.note_accepted(sent_at)
     :cancel | :cancel_only(_) | :snooze(_) => notices.push(:too_late)

@@ -1,6 +1,13 @@
 import ./times { at }
 
-const policy = Policy { max_flow: 30m, warning: 1m, recheck: 15m, retry: 5s, remind: 2m }
+const policy = Policy {
+  max_flow: 30m,
+  trickle: 0.0,
+  warning: 1m,
+  recheck: 15m,
+  retry: 5s,
+  remind: 2m,
+}
 
 const kitchen: Sensor = :floor(0)
 const cellar: Sensor = :floor(1)
@@ -172,6 +179,40 @@ test "canceling a floor's warning gives the water no more time" {
   _ = controller.meter(8.0, 0s)
   for event in [kitchen_wet, :cancel] { _ = controller.step(event, at(29m)) }
   expect controller.meter(8.0, 31m) == says([:warning(:meter)])
+}
+
+// ## Trickles
+
+fn home_with_filter() -> Controller { Controller(Policy { ..policy, trickle: 0.3 }, 2) }
+
+test "a trickle is never timed, and anything faster is" {
+  var controller = home_with_filter()
+  rate: Rate = each(0.001, 0.3)
+  for hours in 0..48 { expect controller.meter(rate, 1h * hours) == says([]) }
+  _ = controller.meter(0.3000001, 48h)
+  expect controller.step(:tick, at(48h + 30m)) == says([])
+  expect controller.step(:tick, at(48h + 30m + 1us)) == says([:warning(:meter)])
+}
+
+test "a trickle that's read just as the time is up starts no warning, nor does silence after it" {
+  var controller = home_with_filter()
+  _ = controller.meter(8.0, 0s)
+  expect controller.meter(0.2, 30m + 1us) == says([])
+  expect controller.step(:tick, at(2h)) == says([])
+}
+
+test "a warning that outlives its flow can be canceled or snoozed, and the trickle brings no other" {
+  var controller = home_with_filter()
+  for time in [0s, 31m] { _ = controller.meter(8.0, time) }
+  expect controller.meter(0.2, 31m + 1s) == says([])
+
+  (event, notices): (Event, List<Notice>) = each(
+    (:cancel, [:canceled(:meter)]),
+    (:cancel_only(:meter), [:canceled(:meter)]),
+    (:snooze(5m), [:snoozed(5m), :warning_postponed]),
+  )
+  expect controller.step(event, at(31m + 2s)) == says(notices)
+  expect controller.step(:tick, at(2h)) == says([])
 }
 
 // ## Snoozes

@@ -4,7 +4,8 @@
 pub type Rate = F64 where 0.0 <= it and it.is_finite(), "has to be a number of 0 or more"
 
 pub type FlowAlarm {
-  // When the present stretch of flow was first read, or its warning was last canceled.
+  // When the present stretch of flow above a trickle was first read, or its warning was last
+  // canceled.
   pub readonly running_since: MonotonicTime? = none,
   pub readonly warning_ends: MonotonicTime? = none,
   pub readonly snoozed_until: MonotonicTime? = none,
@@ -12,8 +13,8 @@ pub type FlowAlarm {
 
 pub fn FlowAlarm.new() -> FlowAlarm { FlowAlarm {} }
 
-pub fn FlowAlarm.read(edit self, is_flowing: Bool, now: MonotonicTime) {
-  @running_since = if is_flowing { @running_since else now } else { none }
+pub fn FlowAlarm.read(edit self, is_running: Bool, now: MonotonicTime) {
+  @running_since = if is_running { @running_since else now } else { none }
 }
 
 // Starts a warning if one is due, and returns whether it did.

@@ -8,6 +8,7 @@ import tasks
 import server/mailbox
 import ./controller { Controller, Length, Policy }
 import ./devices { Device }
+import ./flow { Rate }
 import ./notifier { Notifier }
 import ./outbox { Alerts, Outbox }
 import ./output { Backlog, Output }
@@ -23,6 +24,7 @@ data Options {
   valve: cli.Setting,  // the valve's address
   floors: List<(Text, cli.Setting)>,  // a wet-floor sensor's name and address
   max_flow: Length = 30m,  // how long water may run without a break
+  trickle: Rate = 0.0,  // the most liters per minute that don't count as running water
   warning: Length = 1m,  // how long you have to cancel a warning
   recheck: Length = 15m,  // how long a cancel excuses a floor that stays wet
   poll: Length = 2s,  // the time between readings of each sensor
@@ -41,6 +43,7 @@ Options is cli.Cli {
   meter as "--meter URL"
   valve as "--valve URL"
   floors as "--floor NAME URL"
+  trickle as "--trickle RATE"
   notify as "--notify URL"
   listen as "--listen HOST:PORT"
   secret_file as "--secret-file FILE"
@@ -64,7 +67,7 @@ fn read_phone(options: Options) -> Phone? {
 
 fn read_home() -> Home {
   options = cli.read<Options>("leakguard")
-  Options { max_flow, warning, recheck, retry, remind, timeout, poll, .. } = options
+  Options { max_flow, trickle, warning, recheck, retry, remind, timeout, poll, .. } = options
   Home {
     meter: device("--meter", options.meter, timeout),
     valve: device("--valve", options.valve, timeout),
@@ -72,7 +75,7 @@ fn read_home() -> Home {
       Floor { name, device: device("--floor", address, timeout) }
     }),
     poll,
-    policy: Policy { max_flow, warning, recheck, retry, remind },
+    policy: Policy { max_flow, trickle, warning, recheck, retry, remind },
     notifier: options.notify.map(address => {
       Notifier { address: device("--notify", address, timeout), retry, timeout }
     }),

@@ -15,6 +15,7 @@ with scenarios
 
 shared type House {
   tap_is_on: Bool = false,
+  tap_rate: F64 = 8.0,
   wet_floors: Set<Text> = Set(),
   valve_is_jammed: Bool = false,  // It then says that it closed, and doesn't.
   valve_is_closed: Bool = false,
@@ -31,7 +32,7 @@ House is Peers {
   fn respond(edit self, request: PeerRequest) -> FakeResponse {
     match request.peer {
       "meter" => {
-        rate = if @tap_is_on and not @valve_is_closed { 8 } else { 0 }
+        rate = if @tap_is_on and not @valve_is_closed { @tap_rate } else { 0.0 }
         expect request.header("cache-control") == "no-cache"  // A cached answer isn't fresh.
         @meter_requests += 1
         FakeResponse { body: "\{\"liters_per_minute\": {rate}}", delay_ms: @meter_delay.ms() }
@@ -87,7 +88,7 @@ fn says(guard: HostProcess, text: Str, within: Duration = 3s) -> Bool {
 
 // Waits until this long after the first line.
 fn wait_until(guard: HostProcess, elapsed: Duration) {
-  began = time.parse(guard.stdout().cut(' ').0) else panic("a line begins with its time")
+  began = time_of(guard.stdout())
   expect Clock.now() <= began + elapsed
   wait(began + elapsed - Clock.now())
 }
@@ -98,6 +99,10 @@ fn reply_to(guard: HostProcess, command: Str) -> List<Text> {
   guard.type_text("{command}\n")
   wait(10ms)
   guard.stdout()[seen..].lines().map(without_time)
+}
+
+fn time_of(line: Str) -> Moment {
+  time.parse(line.cut(' ').0) else panic("a line begins with its time")
 }
 
 fn without_time(line: Str) -> Text { line.cut(' ').1 else "" }
@@ -453,6 +458,129 @@ test "the water is shut off even if nobody is reading the output" {
     guard.close_output()
     burst_pipe()
     expect becomes_true(33s, () => Peers.valve_is_closed) and guard.exit_code() is none
+  })
+}
+
+// ## Trickles
+
+// The meter reads `rate` until the story changes it, whatever the valve is told.
+fn with_meter_at(rate: F64, options: Str = "--trickle 0.3", story: fn(HostProcess)) {
+  Peers.tap_is_on = true
+  Peers.tap_rate = rate
+  Peers.valve_is_jammed = true
+  with_options(
+    "--max-flow 1s --warning 3s --poll 100ms --retry 1s --timeout 500ms {options}",
+    story,
+  )
+}
+
+fn set_meter(guard: HostProcess, rate: F64, from: Duration) {
+  wait_until(guard, from)
+  Peers.tap_rate = rate
+}
+
+// Whether this is first said at about that time.
+fn says_at(guard: HostProcess, text: Str, elapsed: Duration) -> Bool {
+  wait_until(guard, elapsed - 10ms)
+  not guard.stdout().contains(text) and says(guard, text, within: 250ms)
+}
+
+const flow_warning = "WARNING: water ran for over 1s"
+
+test "a trickle, even of exactly --trickle, is neither timed nor missed" {
+  with_meter_at(0.2, guard => {
+    set_meter(guard, 0.3, from: 2s)
+    wait_until(guard, 4s)
+    expect reply_to(guard, "status") == ["Status: watching."]
+    wait_until(guard, 5s)
+    expect not guard.stdout().contains("WARNING") and not guard.stdout().contains("SILENT")
+    expect Peers.close_requests == 0 and stop(guard) == (0, quiet_stop)
+  })
+}
+
+test "water that's above --trickle warns, and by default any water is" {
+  (rate, options) = each((0.31, "--trickle 0.3"), (0.2, ""), (0.2, "--trickle 0"))
+  with_meter_at(rate, options, guard => {
+    expect says_at(guard, flow_warning, 1s)
+    wait_until(guard, 2s)
+    expect stop(guard) == (0, warning_stop)
+  })
+}
+
+test "after a trickle, running water is timed from zero" {
+  with_meter_at(7.5, guard => {
+    set_meter(guard, 0.2, from: 700ms)
+    set_meter(guard, 7.5, from: 1.5s)
+    expect says_at(guard, flow_warning, 2.5s)
+    wait_until(guard, 3s)
+    expect stop(guard) == (0, warning_stop)
+  })
+}
+
+test "a flow warning goes on counting down through a trickle" {
+  with_meter_at(7.5, guard => {
+    expect says_at(guard, flow_warning, 1s)
+    set_meter(guard, 0.2, from: 1.5s)
+    wait_until(guard, 2.5s)
+    expect reply_to(guard, "status") == ["Status: watching; {flow_warning}, 1s left."]
+    set_meter(guard, 7.5, from: 3s)
+    expect says_at(guard, "SHUTTING OFF", 4s)
+    set_meter(guard, 0.0, from: 4.5s)
+    expect not guard.stdout().contains("WATER OFF") and says(guard, "WATER OFF", within: 250ms)
+    expect guard.stdout().count("WARNING: water ran for over 1s. Shutting off") == 1
+  })
+}
+
+test "a snooze that ends during a trickle brings no warning, and a wet floor still does" {
+  with_meter_at(7.5, guard => {
+    wait_until(guard, 500ms)
+    guard.type_text("snooze 2s\n")
+    set_meter(guard, 0.2, from: 1.5s)
+    wait_until(guard, 3s)
+    Peers.wet_floors.add("kitchen")
+    expect says(guard, "WARNING: wet floor at kitchen", within: 150ms)
+    wait_until(guard, 3.5s)
+    expect reply_to(guard, "cancel")
+      == ["Canceled: kitchen will warn again if it's still wet in 15m."]
+    wait_until(guard, 7s)
+    expect guard.stdout().count("WARNING") == 1 and Peers.close_requests == 0
+  })
+}
+
+test "a negative reading is a miss, and not a trickle" {
+  with_meter_at(-0.1, guard => {
+    silent = "SILENT: the meter gives no readings (its answer can't be understood). "
+      + "No shutoff can be confirmed."
+    wait_until(guard, 1s)
+    lines = guard.stdout().lines()
+    expect lines.size == 3 and without_time(lines[2]) == silent
+    expect 200ms <= time_of(lines[2]) - time_of(lines[0]) < 250ms  // That's the third reading.
+  })
+}
+
+test "a trickle confirms no shutoff, and undoes one that was confirmed" {
+  Peers.wet_floors.add("kitchen")
+  with_meter_at(0.2, guard => {
+    wait_until(guard, 6.5s)
+    expect reply_to(guard, "status") == ["Status: shutoff UNCONFIRMED; wet floor at kitchen."]
+    expect Peers.close_requests == 4 and not guard.stdout().contains("NO FLOW")
+    set_meter(guard, 0.0, from: 6.6s)
+    expect not guard.stdout().contains("WATER OFF") and says(guard, "WATER OFF", within: 250ms)
+
+    set_meter(guard, 0.2, from: 8s)
+    expect says(guard, "SHUTTING OFF AGAIN", within: 250ms)
+    expect stop(guard) == (3, unconfirmed_stop) and Peers.close_requests == 5
+  })
+}
+
+test "a --trickle that's no number of 0 or more gives a reason, before any watching" {
+  scenarios.run(main, autostart: false, () => {
+    rate = each("-1", "-0.001", "lots", "NaN", "inf", "1e999", "0,3")
+    run = run_command(
+      "--meter {peer_address("meter")} --valve {peer_address("valve")} --trickle {rate}"
+    )
+    expect run.exit_code == 2 and run.stdout == "" and run.stderr.contains("--trickle")
+    expect Peers.meter_requests == 0 and Peers.close_requests == 0
   })
 }
 
@@ -924,7 +1052,8 @@ test "--poll and --retry set how often the devices are asked" {
 test "the defaults are the ones that the owner is told of" {
   with Env = FakeEnv { arguments: ["--meter", "http://m", "--valve", "http://v"] } {
     home = read_home()
-    expect home.policy == Policy { max_flow: 30m, warning: 1m, recheck: 15m, retry: 5s, remind: 2m }
+    expect home.policy
+      == Policy { max_flow: 30m, trickle: 0.0, warning: 1m, recheck: 15m, retry: 5s, remind: 2m }
     expect home.poll == 2s
   }
 }

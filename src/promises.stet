@@ -112,8 +112,8 @@ pub spec fn reading_is_kept(was: Controller, next: Controller, floor: Size, even
   }
 }
 
-// Only a reading of no flow or a shutoff stops the clock, and only a cancel of the flow's own
-// warning starts it again from zero.
+// Only a shutoff or a reading of a trickle or less stops the clock, and only a cancel of the flow's
+// own warning starts it again from zero.
 pub spec fn flow_is_timed(
   was: Controller,
   next: Controller,
@@ -124,7 +124,7 @@ pub spec fn flow_is_timed(
   starts_over =
     cancels_flow(event) and was.flow.warning_ends is not none and was.flow.running_since is not none
   match event {
-    :meter_read(rate, _) if rate > 0.0 =>
+    :meter_read(rate, _) if rate > was.policy.trickle =>
       next.flow.running_since == (was.flow.running_since else now)
     :meter_read(_, _) => next.flow.running_since is none
     _ if starts_over => next.flow.running_since == now

@@ -2,7 +2,15 @@ import ./ending { Ending }
 import ./outbox { is_alert }
 import ./times { at }
 
-const policy = Policy { max_flow: 30m, warning: 1m, recheck: 15m, retry: 5s, remind: 2m }
+const policy = Policy {
+  max_flow: 30m,
+  trickle: 0.0,
+  warning: 1m,
+  recheck: 15m,
+  retry: 5s,
+  remind: 2m,
+}
+
 const words = Wording { policy, floor_names: ["kitchen", "cellar"] }
 
 fn worded(notice: Notice) -> Text { words.notice(notice) }

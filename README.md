@@ -104,8 +104,11 @@ wording is there and in src/promises.stet.
 - Outside a shutoff, water that has run too long starts a warning as soon as no snooze is in force.
   It's timed from a reading above `--trickle` until one that isn't, and a cancel of its warning only
   starts the time over.
+- A reading of `--trickle` or less starts no flow warning, and none starts after it until there's a
+  faster one.
 - A shutoff is confirmed only after a reading of no flow that was asked for after the shutoff
   began, and only until one shows flow. You're then told, and a request to close is due at once.
+  Any reading above 0 shows flow, whatever `--trickle` is.
 - A request to close falls due every `--retry`, until the shutoff is confirmed and the valve has
   accepted one. Only a `reset` ends them sooner, and that's refused while the shutoff is unconfirmed.
 - `WATER OFF` is given once, when the shutoff is confirmed and the valve has accepted a request that
@@ -152,7 +155,7 @@ src/phone.stet and src/secret.stet.
 - **You:** reading options, commands and signals, and reporting silent sensors and the rest of
   the `status`, with its wet floors.
 - **The phone:** which lines are alerts and which are answers, the reports of failing alerts, their
-  last `--timeout`, reading the secret, and each refusal's status.
+  last `--timeout`, reading the secret, and each refusal's status and words.
 - **Output:** the words and order of notices, and printing them. The stop's proof ends where the
   last line is handed over for printing and the exit code is returned to `main`.
 

@@ -129,6 +129,16 @@ pub fn Controller.step(edit self, event: Event, now: MonotonicTime) -> Outcome {
     @flow.running_since is not none or @shutoff is not none
   }
 
+  // A trickle starts no flow warning, and nor does anything after it but a faster reading.
+  claim if promises.is_trickle_or_less(old self, event) {
+    not result.notices.has(:warning(:meter)) and @flow.running_since is none
+  }
+
+  // A trickle never passes for water that's off.
+  claim if event is :meter_read(rate, _) and rate > 0.0 and @shutoff is some(current) {
+    not current.is_confirmed
+  }
+
   // Only a fresh reading confirms a shutoff.
   claim promises.confirming_needs_fresh_reading(old self, self, event, now, result)
 

@@ -132,6 +132,14 @@ pub spec fn flow_is_timed(
   }
 }
 
+// Goes by this event's reading, and without one, by whether any water was being timed.
+pub spec fn is_trickle_or_less(was: Controller, event: Event) -> Bool {
+  match event {
+    :meter_read(rate, _) => rate <= was.policy.trickle
+    else => was.flow.running_since is none
+  }
+}
+
 spec fn is_snoozed(state: Controller, now: MonotonicTime) -> Bool {
   state.flow.snoozed_until is some(until) and now < until
 }

@@ -89,16 +89,17 @@ A sensor that misses three readings in a row is reported as `SILENT`, and again 
 
 ## What's proved
 These hold of the decisions in src/controller.stet, for every state, event and time. Their exact
-wording is there and in src/promises.stet.
+wording is there and in src/promises.stet. Where a rule says that you're told something, what's proved
+is the decision to tell you. Printing and sending it are only tested, and no countdown waits for them.
 - A shutoff begins when a warning has run out, and never otherwise. It's announced once, with the
   sensor whose warning ran out first.
 - A warning is announced and lasts its full time. Only a cancel, a shutoff or, for flow, a snooze
   ends it sooner. After a bare `cancel` gets "Canceled", it takes a whole new warning to shut the
   water off.
-- A cancel that names a sensor ends that sensor's warning, if it's still counting down, with the same
-  excuse or allowance as a bare one. It neither ends nor delays any other.
+- A cancel of one warning ends it, if it's still counting down, and neither ends nor delays any other.
 - Outside a shutoff, a wet reading starts a warning whatever the snooze, unless you canceled that
-  floor's warning less than `--recheck` ago and it hasn't read dry since.
+  floor's warning less than `--recheck` ago and it hasn't read dry since. That a cancel does keep a
+  wet floor quiet for that long is only tested.
 - During a shutoff, a wet reading is announced at once, and just once, unless that floor's previous
   reading was wet too. It starts no countdown, and changes neither the requests nor the confirmation.
 - Outside a shutoff, water that has run too long starts a warning as soon as no snooze is in force.
@@ -107,15 +108,16 @@ wording is there and in src/promises.stet.
 - A reading of `--trickle` or less starts no flow warning, and none starts after it until there's a
   faster one.
 - A shutoff is confirmed only after a reading of no flow that was asked for after the shutoff
-  began, and only until one shows flow. You're then told, and a request to close is due at once.
-  Any reading above 0 shows flow, whatever `--trickle` is.
+  began. A later reading above 0, whatever `--trickle` is, makes it begin again with no new warning:
+  you're told, and a request to close is due at once.
 - A request to close falls due every `--retry`, until the shutoff is confirmed and the valve has
   accepted one. Only a `reset` ends them sooner, and that's refused while the shutoff is unconfirmed.
 - `WATER OFF` is given once, when the shutoff is confirmed and the valve has accepted a request that
   was sent since it began, or began again. With the confirmation alone, `NO FLOW` is given once, and
-  a `reset` gets the answer to check the valve.
-- A reminder is given whenever another `--remind` has passed since the shutoff began, or began again,
-  and its length is the latest multiple. None is given once the water is off, or after a `reset`.
+  a `reset` tells you to check the valve.
+- A reminder is given whenever another `--remind` has passed since the shutoff began, or began again.
+  It gives that time, rounded down to a multiple of `--remind`. None is given once the water is off,
+  or after a `reset`.
 - Each notice of a warning, a cancel, a snooze, a shutoff or a reset is given once when it's true,
   and never otherwise.
 - No decision crashes or hangs, given a floor that exists.
@@ -123,28 +125,28 @@ wording is there and in src/promises.stet.
 These hold of the code around them, in src/runner.stet, src/wording.stet, src/ending.stet and
 src/main.stet.
 - A meter reading is dated from before it was asked for, however late the answer comes.
-- A sensor's task passes on only the readings that it took, unchanged, and a missed one counts only
-  as time passing. A valve's task passes on an acceptance just when its call succeeded. The queue
-  that carries these to the controller is only tested.
-- The task that hears signals never takes Ctrl-Z for a stop. That it doesn't freeze is only tested.
-- The first part of `status` says that the water is off just when the shutoff is confirmed and the
-  valve has accepted, and that the valve may still be open just when it's only confirmed.
-- At a stop, the exit code is 3 and the last line says `STILL UNCONFIRMED` just when the last
-  decision left a shutoff unconfirmed. Otherwise the code is 0. After a confirmed shutoff, the line
-  says that the water is off if the valve had accepted a request, and else that it may still be
-  open. It also says if a warning was running.
+- No reading is made up or changed, and a missed one counts only as time passing. The valve counts
+  as having accepted just when a request to it succeeded. The queue that carries these to the
+  controller is only tested.
+- Ctrl-Z is never taken for a stop. That it doesn't freeze the program is only tested.
+- The words chosen for `status` and for the last line say that the water is off just when the shutoff
+  is confirmed and the valve has accepted. With the confirmation alone, they say that the valve may
+  still be open. That `status` shows those words is only tested.
+- The last line says `STILL UNCONFIRMED` just when a shutoff is unconfirmed at the stop, and it says
+  if a warning was running. The exit code chosen is 3 for an unconfirmed shutoff, and otherwise 0.
+  That the program exits with that code is only tested.
 
 These hold of the alerts and the phone, in src/outbox.stet, src/notifier.stet, src/warning_ids.stet,
 src/phone.stet and src/secret.stet.
-- Alerts are numbered in order, and wait unchanged. One leaves the outbox only when it's noted as
-  delivered, or 100 newer ones wait.
-- Only the oldest is sent, and it's noted as delivered just when its request succeeded. That it's
+- Alerts are numbered in order. While the program runs, each waits unchanged until it's delivered, or
+  100 newer ones wait.
+- Only the oldest is sent, and it counts as delivered just when its request succeeded. That it's
   tried again, and what the request holds, are only tested.
-- `cancel ID` names a sensor only if ID is the latest that was noted for it. That each warning's id is
-  noted, and is its alert's, is only tested.
-- A caller is signed in only once a hash has matched the secret's. That it's the hash of what the
-  caller sent, and that the server lets nobody else reach the command, are only tested.
-- The phone's route passes on only `cancel ID`, `snooze`, `resume`, `reset` or `status`.
+- `cancel ID` picks a sensor only if ID is the latest id recorded for it. That each warning records
+  the id that you were shown is only tested.
+- A caller is signed in only after a check against your secret has passed. That it checks what the
+  caller sent, and that a command needs a sign-in, are only tested.
+- The phone can give only `cancel ID`, `snooze`, `resume`, `reset` or `status`.
 
 ## What's only tested
 - **Devices:** calling the right address, understanding its answer, and giving up on a slow one.
@@ -152,12 +154,11 @@ src/phone.stet and src/secret.stet.
   decision starts from the one before, that the countdowns are looked at often and by the right
   clock, that the valve is asked just when a request falls due, and that no device, input, alert
   address, caller or stuck output holds up the rest.
-- **You:** reading options, commands and signals, and reporting silent sensors and the rest of
-  the `status`, with its wet floors.
+- **You:** reading options, commands and signals, reporting silent sensors, and putting the `status`
+  together.
 - **The phone:** which lines are alerts and which are answers, the reports of failing alerts, their
   last `--timeout`, reading the secret, and each refusal's status and words.
-- **Output:** the words and order of notices, and printing them. The stop's proof ends where the
-  last line is handed over for printing and the exit code is returned to `main`.
+- **Output:** the words and order of notices, and printing any line, even the last.
 
 src/main.tests runs the whole program against a fake house, with slow devices, races and network
 faults. test/run.py runs it with real sockets, signals, job control, stuck or broken output and

@@ -40,3 +40,57 @@ Each of these follows README.md or NOTES.md, but could hurt. I saw each, and the
     confirmed". When the valve accepted later, it still said "a fresh reading shows no flow".
 11. **A snooze outlasts a shutoff.** After `reset`, "watching for leaks again" didn't mention it, and
     water ran past `--max-flow` with no warning. Only `status` shows it.
+
+## 2027-01-06, a second review, at a931747
+**One small bug found.** I ran the built program where the first review didn't look:
+- **HTTPS that works:** a whole shutoff, Ctrl-Z, and its TLS helper killed or missing. Over 10,000
+  requests, neither its memory nor its open files grew.
+- **A name server that hangs:** 40 hung names beside a good valve, an outage during a shutoff, and
+  failed lookups at a paused terminal or a full pipe. The valve was reached whenever its own name could
+  be looked up. For this alone I used a scratch copy of the build, which asked a name server on loopback.
+- **Devices:** endless answers, valves that take 3 to 40 s, and hubs that do one thing at a time.
+- **The phone:** IPv6, proxy headers, 2,000 callers that hang up, callers from 1,500 addresses with
+  only 256 open files allowed, and a secret file that's a link or was written on Windows.
+- **The process:** eight other signals, input that doesn't block, output to a socket, and the exit code
+  with broken or stuck output.
+
+Not tried: two name servers of which the first is dead, a change of date, and a machine that sleeps.
+
+### Bug: a stop exits with 101 if the output's reader took part of its backlog and paused
+**Input.** The output goes to a pipe that stays open. It fills, and its reader takes a little and pauses
+again, as a pager does. Then comes SIGTERM, with no shutoff unconfirmed. This needs no devices:
+
+    yes status | head -3000 |
+      { timeout --preserve-status 3 tmp/main --meter http://127.0.0.1:9/ --valve http://127.0.0.1:9/
+        echo "exit $?" >&2; } |
+      { sleep 1; head -c 4096 >/dev/null; sleep 9; }
+
+**The right answer** is exit 0, about 2 s after the stop. README.md says that it exits with 3 if a
+shutoff is unconfirmed, "and otherwise with 0", and NOTES.md that the last lines wait 2 s. That's what
+happens if the reader takes nothing.
+
+**What it did.** It exited with 101, 4 s after the stop, with or without `--listen`. Standard error got
+only `The program couldn't write its standard output.`, and no `Stopped.` line.
+It did the same after `WATER OFF` with nothing typed, when 1,900 refused requests to the valve had
+filled the pipe. I used `--retry 5ms`, and the default would take under three hours. With the shutoff
+still unconfirmed, it rightly exited with 3, but again after 4 s. In both of those runs the output
+ended in the middle of a line, and only the alert carried the last line.
+
+### For the owner to decide
+An owner could have wanted each of these, but they could hurt. I saw each, and the worst is first.
+1. **A hub that refuses while it's busy can lose the same sensors for good.** Mine took 50 ms a request
+   and answered 503 meanwhile. Every sensor is asked at the same instant, so in 44 s neither floor was
+   read, and the wet cellar never warned. Each got one `SILENT`. README.md says, with no limit, that one
+   small device can serve several.
+2. **A whole answer with no `Content-Length` can be thrown away.** Python's `http.server` over HTTPS
+   sent `{"wet": true}`, which curl reads, and hung up without TLS's closing notice. That gave `SILENT`,
+   "its answer can't be understood", and no warning. So did a plain HTTP device that hung up without
+   reading all of the request. With a length both work, but README.md doesn't ask for one.
+3. **Ctrl-\ kills it, and your phone isn't told.** During an unconfirmed shutoff there was no last line
+   and no alert. SIGUSR1 and SIGUSR2 kill it too. README.md warns only of what can freeze it.
+4. **A valve that answers only once it has moved is never heard.** One that took 3 s, with the default
+   `--timeout`, closed, but `WATER OFF` never came. One that took 6 s, on a hub that serves one request
+   at a time, was kept so busy by the retries that its meter and its floor went `SILENT`.
+5. **A snooze sends no alert, unless it postpones a warning.** `snooze 1000h` from the phone left no
+   trace among the alerts, so whoever has seen the secret can turn flow alarms off unnoticed while
+   you're away.

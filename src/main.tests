@@ -26,33 +26,48 @@ shared type House {
   alert_delay: Duration = 0s,
   alerts_tried: List<Int> = [],
   alerts: List<(Int, Text)> = [],  // the id and the text of each that was accepted
+  hub_delay: Duration = 50ms,      // how long the hub takes over a request
+  hub_busy_until: Moment = Moment.epoch(),
 }
 
 House is Peers {
   fn respond(edit self, request: PeerRequest) -> FakeResponse {
-    match request.peer {
-      "meter" => {
-        rate = if @tap_is_on and not @valve_is_closed { @tap_rate } else { 0.0 }
-        expect request.header("cache-control") == "no-cache"  // A cached answer isn't fresh.
-        @meter_requests += 1
-        FakeResponse { body: "\{\"liters_per_minute\": {rate}}", delay_ms: @meter_delay.ms() }
-      }
-      "valve" => {
-        expect request.route == ["POST"] and request.text_at("state") == "closed"
-        @close_requests += 1
-        if not @valve_is_jammed { @valve_is_closed = true }
-        FakeResponse { body: `{"state": "closed"}` }
-      }
-      "alerts" => {
-        expect request.route == ["POST"] and request.header("content-type") == "application/json"
-        (id, text) = (request.int_at("id"), request.text_at("text"))
-        expect request.body == "\{\"id\":{id},\"text\":\"{text}\"}"
-        @alerts_tried.push(id)
-        if 200 <= @alert_status <= 299 { @alerts.push((id, text)) }
-        FakeResponse { status: @alert_status, delay_ms: @alert_delay.ms() }
-      }
-      else => FakeResponse { body: "\{\"wet\": {@wet_floors.has(request.peer)}}" }
+    if request.peer == "hub" { @answer_as_hub(request) } else { @answer(request) }
+  }
+}
+
+// The hub serves each device under its name, and answers 503 while it's busy with another request.
+fn House.answer_as_hub(edit self, request: PeerRequest) -> FakeResponse {
+  if request.at < @hub_busy_until { return FakeResponse { status: 503 } }
+  @hub_busy_until = request.at + @hub_delay
+  [method, device] = request.route else panic("a path on the hub is a device's name")
+  answer = @answer(PeerRequest { ..request, peer: device, route: [method] })
+  FakeResponse { ..answer, delay_ms: @hub_delay.ms() }
+}
+
+fn House.answer(edit self, request: PeerRequest) -> FakeResponse {
+  match request.peer {
+    "meter" => {
+      rate = if @tap_is_on and not @valve_is_closed { @tap_rate } else { 0.0 }
+      expect request.header("cache-control") == "no-cache"  // A cached answer isn't fresh.
+      @meter_requests += 1
+      FakeResponse { body: "\{\"liters_per_minute\": {rate}}", delay_ms: @meter_delay.ms() }
     }
+    "valve" => {
+      expect request.route == ["POST"] and request.text_at("state") == "closed"
+      @close_requests += 1
+      if not @valve_is_jammed { @valve_is_closed = true }
+      FakeResponse { body: `{"state": "closed"}` }
+    }
+    "alerts" => {
+      expect request.route == ["POST"] and request.header("content-type") == "application/json"
+      (id, text) = (request.int_at("id"), request.text_at("text"))
+      expect request.body == "\{\"id\":{id},\"text\":\"{text}\"}"
+      @alerts_tried.push(id)
+      if 200 <= @alert_status <= 299 { @alerts.push((id, text)) }
+      FakeResponse { status: @alert_status, delay_ms: @alert_delay.ms() }
+    }
+    else => FakeResponse { body: "\{\"wet\": {@wet_floors.has(request.peer)}}" }
   }
 }
 
@@ -72,12 +87,21 @@ fn with_wet_kitchen(story: fn(HostProcess)) {
 }
 
 fn with_options(options: Str, story: fn(HostProcess)) {
-  devices = "--meter {peer_address("meter")} --valve {peer_address("valve")}"
-  floors = ["kitchen", "cellar"].map(name => "--floor {name} {peer_address(name)}").join(" ")
+  with_devices(["kitchen", "cellar"], peer_address, options, story)
+}
+
+fn with_devices(
+  floor_names: [Text],
+  address: fn(Str) -> Text,
+  options: Str,
+  story: fn(HostProcess),
+) {
+  devices = "--meter {address("meter")} --valve {address("valve")}"
+  floors = floor_names.map(name => "--floor {name} {address(name)}").join(" ")
   scenarios.run(main, autostart: false, () => {
     write_file("secret", "{right_secret}\n")
     guard = start_command("{devices} {floors} {options}")
-    expect says(guard, "Watching the meter and 2 floor sensors.")
+    expect says(guard, "Watching the meter and {floor_names.size.with_noun("floor sensor")}.")
     story(guard)
   })
 }
@@ -655,6 +679,25 @@ test "water that was last seen running warns again after a cancel, though the me
     expect guard.stdout().count("WARNING") == 1
     expect becomes_true(2s, () => guard.stdout().count("WARNING") == 2)
     expect becomes_true(31s, () => Peers.valve_is_closed)
+  })
+}
+
+// ## A hub that's busy
+
+fn on_hub(device: Str) -> Text { "{peer_address("hub")}/{device}" }
+
+const hub_times = "--warning 1s --recheck 2s --poll 500ms --retry 1s --timeout 500ms"
+
+test "a hub that answers 503 while it's busy has its wet floor read, and its valve closed" {
+  floor = each("cellar", "kitchen")
+  Peers.wet_floors.add(floor)
+  with_devices(["kitchen", "cellar"], on_hub, hub_times, guard => {
+    wait_until(guard, 700ms)
+    expect guard.stdout().contains("WARNING: wet floor at {floor}")
+    wait_until(guard, 6s)
+    expect guard.stdout().contains("WATER OFF")
+    wait_until(guard, 8s)
+    expect not guard.stdout().contains("SILENT")
   })
 }
 

@@ -28,6 +28,7 @@ shared type House {
   alerts: List<(Int, Text)> = [],  // the id and the text of each that was accepted
   hub_delay: Duration = 50ms,      // how long the hub takes over a request
   hub_busy_until: Moment = Moment.epoch(),
+  hub_served: Map<Text, List<Moment>> = Map(),  // when it took up each device's requests
 }
 
 House is Peers {
@@ -41,6 +42,7 @@ fn House.answer_as_hub(edit self, request: PeerRequest) -> FakeResponse {
   if request.at < @hub_busy_until { return FakeResponse { status: 503 } }
   @hub_busy_until = request.at + @hub_delay
   [method, device] = request.route else panic("a path on the hub is a device's name")
+  @hub_served.get_or_insert(device, []).push(request.at)
   answer = @answer(PeerRequest { ..request, peer: device, route: [method] })
   FakeResponse { ..answer, delay_ms: @hub_delay.ms() }
 }
@@ -127,6 +129,11 @@ fn reply_to(guard: HostProcess, command: Str) -> List<Text> {
 
 fn time_of(line: Str) -> Moment {
   time.parse(line.cut(' ').0) else panic("a line begins with its time")
+}
+
+fn time_of_first(guard: HostProcess, text: Str) -> Moment {
+  printed = guard.stdout()
+  time_of(printed.lines().first_where(line => line.contains(text)) else panic("it has been said"))
 }
 
 fn without_time(line: Str) -> Text { line.cut(' ').1 else "" }
@@ -700,6 +707,49 @@ test "a hub that answers 503 while it's busy has its wet floor read, and its val
     expect not guard.stdout().contains("SILENT")
   })
 }
+
+type FloorCount = Int where 1 <= it <= 4
+type Tenths = Int where 1 <= it <= 20
+type Percent = Int where 1 <= it <= 100
+
+test "a hub within the limit serves each sensor once a poll, and the valve whenever it's due" (
+  floors: FloorCount,
+  poll_tenths: Tenths,
+  warning_tenths: Tenths,
+  retry_percent: Percent,
+  spare_percent: Percent,
+) {
+  set_time_limit(120s)
+  poll = 500ms + 100ms * poll_tenths
+  (warning, retry) = (poll * warning_tenths / 10, poll * retry_percent / 50)
+  limit = poll / 2 / (floors + 1)
+  Peers.hub_delay = (limit - 5ms) * (100 - spare_percent) / 100  // The network takes the 5 ms.
+
+  names = List.filled_by(floors, floor => "floor{floor}")
+  Peers.wet_floors.add(names[floors - 1])
+  Peers.tap_is_on = true
+  Peers.valve_is_jammed = true
+  with_devices(names, on_hub, "--poll {poll} --warning {warning} --retry {retry}", guard => {
+    wait_until(guard, poll * 8 - 1ms)
+    began = time_of(guard.stdout())
+    expect not guard.stdout().contains("SILENT")
+    for sensor in names + ["meter"] {
+      expect served(sensor).map(time => (time - began) / poll) == [0, 1, 2, 3, 4, 5, 6, 7]
+    }
+
+    // A request falls due at the first look at the clock after --retry, which is within 250 ms.
+    var due = time_of_first(guard, "SHUTTING OFF")
+    for time in served("valve") + [Clock.now()] {
+      expect time <= due + limit
+      due = time + retry + 250ms
+    }
+
+    Peers.valve_is_jammed = false
+    expect says(guard, "WATER OFF", within: retry + 250ms + poll * 2)
+  })
+}
+
+fn served(device: Str) -> List<Moment> { Peers.hub_served.get(device) else [] }
 
 // ## Alerts
 

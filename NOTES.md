@@ -21,8 +21,15 @@ None.
 12. Neither a dead alert address nor any caller holds up a warning, the valve or a stop.
 13. A trickle, which is a reading above 0 and no more than `--trickle`, never starts a flow warning,
     however long it lasts.
+14. A busy hub that's within README.md's limit has every sensor read, and its valve reached.
 
 ## Other rules
+- The floors take their turns in command-line order, the first at once, and the meter comes last. A
+  sensor whose answer outlasts its next turn is asked as soon as that ends, and then keeps its old turns.
+- The valve waits for no turn. If its request meets a reading, and one of them gets 503 while the other
+  is served, that one is sent once more, and the first 503 is neither printed nor a miss. Finding that out
+  takes half a turn at most, and a new request to the valve waits as long for such a reading. Either
+  leaves a gap of up to 10 ms after the other's answer.
 - A floor that's still wet after a cancel is excused until it reads dry, or for `--recheck` at most,
   and then warns again. Other sensors aren't excused.
 - Water that's still running after a cancel gets a whole new `--max-flow`, counted from the cancel.

@@ -83,7 +83,12 @@ A secret or an address that can't be used gives exit 2.
 | Floor sensor | `GET` | `{"wet": false}` |
 | Valve | `POST {"state":"closed"}` | Any 2xx, which is never taken to mean that it closed |
 
-Each request has a connection of its own, so one small device can serve several of these.
+Each request has a connection of its own, and the sensors are asked in turn, spread evenly over each
+`--poll`. So one hub can serve them and the valve, even if it answers 503 while it's busy.
+**Its answers must take less than half of `--poll` divided by the number of sensors,** counting the meter
+and every floor, on that hub or not. With two floors at the default 2 s, that's 333 ms. A slower hub
+needs a longer `--poll`.
+
 A sensor that misses three readings in a row is reported as `SILENT`, and again when it's back.
 [NOTES.md](NOTES.md) has the finer rules, and any open question.
 
@@ -149,7 +154,8 @@ src/phone.stet and src/secret.stet.
 - The phone can give only `cancel ID`, `snooze`, `resume`, `reset` or `status`.
 
 ## What's only tested
-- **Devices:** calling the right address, understanding its answer, and giving up on a slow one.
+- **Devices:** calling the right address, understanding its answer, giving up on a slow one, and
+  sharing a busy hub.
 - **Tasks:** that every reading reaches the controller and nothing else passes for one, that each
   decision starts from the one before, that the countdowns are looked at often and by the right
   clock, that the valve is asked just when a request falls due, and that no device, input, alert

@@ -27,6 +27,7 @@ shared type House {
   alerts_tried: List<Int> = [],
   alerts: List<(Int, Text)> = [],  // the id and the text of each that was accepted
   hub_delay: Duration = 50ms,      // how long the hub takes over a request
+  hub_linger: Duration = 0s,       // how much of that comes after its answer
   hub_busy_until: Moment = Moment.epoch(),
   hub_served: Map<Text, List<Moment>> = Map(),  // when it took up each device's requests
 }
@@ -44,7 +45,7 @@ fn House.answer_as_hub(edit self, request: PeerRequest) -> FakeResponse {
   [method, device] = request.route else panic("a path on the hub is a device's name")
   @hub_served.get_or_insert(device, []).push(request.at)
   answer = @answer(PeerRequest { ..request, peer: device, route: [method] })
-  FakeResponse { ..answer, delay_ms: @hub_delay.ms() }
+  FakeResponse { ..answer, delay_ms: (@hub_delay - @hub_linger).ms() }
 }
 
 fn House.answer(edit self, request: PeerRequest) -> FakeResponse {
@@ -585,7 +586,9 @@ test "a negative reading is a miss, and not a trickle" {
     wait_until(guard, 1s)
     lines = guard.stdout().lines()
     expect lines.size == 3 and without_time(lines[2]) == silent
-    expect 200ms <= time_of(lines[2]) - time_of(lines[0]) < 250ms  // That's the third reading.
+
+    // That's the third reading, as the meter's turn comes after the two floors'.
+    expect 266ms <= time_of(lines[2]) - time_of(lines[0]) < 316ms
   })
 }
 
@@ -638,6 +641,14 @@ test "devices that hang delay neither a warning nor the retries" {
     expect says(guard, "WARNING", within: 2.2s) and says(guard, "SHUTTING OFF", within: 30.5s)
     wait(30s)
     expect guard.stdout().count("Asked the valve to close, but it took too long.") == 6
+  })
+}
+
+test "a sensor that takes all of --timeout is still asked every --poll" {
+  Peers.meter_delay = 1h
+  with_guard(guard => {
+    wait_until(guard, 20s)
+    expect Peers.meter_requests == 10
   })
 }
 
@@ -708,22 +719,38 @@ test "a hub that answers 503 while it's busy has its wet floor read, and its val
   })
 }
 
+test "a short --retry doesn't crowd a sensor out, even if the hub stays busy after it answers" {
+  Peers.hub_delay = 144ms
+  Peers.hub_linger = each(0s, 1ms, 5ms)
+  Peers.valve_is_jammed = true
+  burst_pipe()
+  with_devices(["cellar"], on_hub, "--poll 600ms --warning 60ms --retry 12ms", guard => {
+    wait_until(guard, 5.99s)
+    expect served("cellar").size == 10 and served("meter").size == 10
+    expect Peers.close_requests >= 19  // That's one in each turn since the shutoff began.
+  })
+}
+
 type FloorCount = Int where 1 <= it <= 4
 type Tenths = Int where 1 <= it <= 20
 type Percent = Int where 1 <= it <= 100
 
-test "a hub within the limit serves each sensor once a poll, and the valve whenever it's due" (
+test "a hub within the limit serves each sensor in its turn, and the valve whenever it's due" (
   floors: FloorCount,
   poll_tenths: Tenths,
   warning_tenths: Tenths,
   retry_percent: Percent,
   spare_percent: Percent,
+  lingers: Bool,
 ) {
   set_time_limit(120s)
   poll = 500ms + 100ms * poll_tenths
   (warning, retry) = (poll * warning_tenths / 10, poll * retry_percent / 50)
-  limit = poll / 2 / (floors + 1)
-  Peers.hub_delay = (limit - 5ms) * (100 - spare_percent) / 100  // The network takes the 5 ms.
+  turn = poll / (floors + 1)
+  limit = turn / 2
+  transit = 5ms  // The simulated network adds up to this much to a request.
+  Peers.hub_delay = (limit - transit) * (100 - spare_percent) / 100
+  if lingers { Peers.hub_linger = min(Peers.hub_delay, 5ms) }
 
   names = List.filled_by(floors, floor => "floor{floor}")
   Peers.wet_floors.add(names[floors - 1])
@@ -734,14 +761,19 @@ test "a hub within the limit serves each sensor once a poll, and the valve whene
     began = time_of(guard.stdout())
     expect not guard.stdout().contains("SILENT")
     for sensor in names + ["meter"] {
-      expect served(sensor).map(time => (time - began) / poll) == [0, 1, 2, 3, 4, 5, 6, 7]
+      polls = served(sensor).map(time => (time - began) / poll)
+
+      // Several requests to the valve in one turn can cost a reading now and then.
+      if retry >= turn { expect polls == [0, 1, 2, 3, 4, 5, 6, 7] }
+      for first in 0..7 { expect polls.has(first) or polls.has(first + 1) }
     }
 
     // A request falls due at the first look at the clock after --retry, which is within 250 ms.
+    // One that comes within a turn of the last one that was served needn't get through.
     var due = time_of_first(guard, "SHUTTING OFF")
     for time in served("valve") + [Clock.now()] {
-      expect time <= due + limit
-      due = time + retry + 250ms
+      expect time <= due + limit + transit
+      due = time + turn + retry + 250ms
     }
 
     Peers.valve_is_jammed = false

@@ -5,8 +5,9 @@ import sockets
 import tasks
 import server/mailbox { Ticket }
 import ./commands { Command }
-import ./controller { Controller, Event, Notice, Policy, Sensor }
+import ./controller { Controller, Event, Length, Notice, Policy, Sensor }
 import ./devices { Device, Fault }
+import ./hub { Lanes, Traffic }
 import ./keyboard { Keyboard }
 import ./notifier { Notifier }
 import ./outbox { Alerts }
@@ -25,11 +26,17 @@ pub data Home {
   meter: Device,
   valve: Device,
   floors: List<Floor>,
-  poll: Duration,
+  poll: Length,
   policy: Policy,
   notifier: Notifier?,
   phone: Phone?,
 }
+
+// The sensors are asked in turn, evenly spread over each poll, as one hub may serve them all.
+fn Home.turn(self) -> Duration { @poll / (@floors.size + 1) }
+
+// A hub that's quicker than this can serve both a sensor and the valve in one turn.
+fn Home.hub_limit(self) -> Duration { @turn() / 2 }
 
 type Input =
   | event(Event)
@@ -54,7 +61,7 @@ fn inbox(take request: queue.Request<Input>) -> queue.Response<Input> { Inbox.ha
 pub fn run(home: Home, signals: sockets.SignalQueue) -> Controller {
   claim any control(_, _) returned state { result == state }
 
-  with Inbox = queue.Queue<Input>.new(64) {
+  with Inbox = queue.Queue<Input>.new(64), Traffic = Lanes() {
     queue.Queue<MonotonicTime>.new(1).with_handle(requests => {
       (state, _) = tasks.all(
         () => {
@@ -71,7 +78,7 @@ pub fn run(home: Home, signals: sockets.SignalQueue) -> Controller {
         () => tasks.workers(
           max_tasks: tasks.unlimited,
           () => queue.pop(requests),
-          sent_at => ask_valve(home.valve, sent_at),
+          sent_at => ask_valve(home, sent_at),
         ),
       )
       state
@@ -148,9 +155,12 @@ fn next_input() -> Input {
 fn post(take input: Input) { _ = queue.put(inbox, input) }
 
 fn listen(home: Home, signals: sockets.SignalQueue) {
+  start = Clock.monotonic()
   _ = tasks.all(
-    () => poll(home, :meter),
-    () => tasks.each_index(home.floors.size, floor => poll(home, :floor(floor))),
+    () => tasks.each_index(home.floors.size, floor => {
+      poll(home, :floor(floor), start + home.turn() * floor)
+    }),
+    () => poll(home, :meter, start + home.turn() * home.floors.size),
     () => hear_owner(home),
     hear_phone,
     () => hear_signals(signals),
@@ -208,17 +218,23 @@ fn obey(home: Home, line: Str) {
   }
 }
 
-fn poll(home: Home, sensor: Sensor) {
+fn poll(home: Home, sensor: Sensor, first_turn: MonotonicTime) {
   // A reading is passed on just as it was taken, and a miss never stands in for one.
   claim before post(input) {
     input is :missed(_, _)
       or (input is :answered(_, event) and last read(_, sensor) returned got and got == event)
   }
 
-  loop {
-    next_poll = Clock.monotonic() + home.poll
-    post(Input.answered(sensor, read(home, sensor)) catch fault { :missed(sensor, fault) })
-    if tasks.sleep(next_poll - Clock.monotonic()) is not :woke { return }
+  var turn = first_turn
+  while tasks.sleep(turn - Clock.monotonic()) is :woke {
+    // However late this turn is, the next keeps its place, so that no two sensors drift together.
+    turn += home.poll * (1 + (Clock.monotonic() - turn) / home.poll)
+    event = hub.ask(:reading, home.hub_limit(), () => read(home, sensor)) catch fault {
+      post(:missed(sensor, fault))
+      continue
+    }
+
+    post(:answered(sensor, event))
   }
 }
 
@@ -254,15 +270,15 @@ fn read_clock() -> MonotonicTime {
   Clock.monotonic()
 }
 
-fn ask_valve(valve: Device, sent_at: MonotonicTime) {
+fn ask_valve(home: Home, sent_at: MonotonicTime) {
   // The controller hears of an acceptance just when there was one.
   claim before post(input) {
     input == :event(:valve_accepted(sent_at)) and Device.close returned _
   }
 
-  claim Device.close failed _ or post called
+  claim Device.close called and (post called) == (Device.close returned _)
 
-  valve.close() catch fault {
+  hub.ask(:closing, home.hub_limit(), () => home.valve.close()) catch fault {
     return say("Asked the valve to close, but {fault.describe()}.")
   }
 

@@ -1,5 +1,6 @@
 #!/usr/bin/env python3
 """Runs the built program, $PROGRAM, with real sockets, pipes, terminals and signals."""
+import datetime
 import fcntl
 import http.server
 import os
@@ -7,6 +8,7 @@ import pty
 import signal
 import subprocess
 import termios
+import threading
 import time
 
 from house import Device, House, play_each, read_until, stop, wait_for
@@ -18,6 +20,40 @@ class SmallHub(House):
 
     class device(Device):
         protocol_version = "HTTP/1.1"
+
+
+class BusyHub(House):
+    """It takes 50 ms over a request, and answers 503 to any other meanwhile."""
+    options = "--warning 1s --recheck 2s --poll 500ms --retry 1s --timeout 500ms"
+    busy = threading.Lock()
+
+    class device(Device):
+        protocol_version = "HTTP/1.1"
+
+        def serve(self, respond):
+            if not self.server.busy.acquire(blocking=False):
+                self.rfile.read(int(self.headers.get("content-length", 0)))
+                return self.send_error(503)
+            try:
+                time.sleep(0.05)
+                respond()
+            finally:
+                self.server.busy.release()
+
+        def do_GET(self):
+            self.serve(super().do_GET)
+
+        def do_POST(self):
+            self.serve(super().do_POST)
+
+
+class HungHouse(House):
+    """Of its sensors, only the wet one answers."""
+    options = BusyHub.options
+
+    class device(Device):
+        def do_GET(self):
+            return super().do_GET() if self.path == "/wet" else time.sleep(5)
 
 
 class Job:
@@ -65,6 +101,10 @@ class Job:
         os.tcsetpgrp(self.terminal, os.getpgrp())
 
 
+def time_of(line):
+    return datetime.datetime.fromisoformat(line.split("Z")[0])
+
+
 def a_large_house_with_a_sticky_valve():
     house = House(requests_needed=3)
     guard = house.start_guard(["hung", "wet"] + [f"dry{n}" for n in range(100)])
@@ -84,6 +124,23 @@ def a_hub_that_serves_one_connection_at_a_time():
             if "WATER OFF" in line:
                 break
         assert hub.is_closed and stop(guard) == 0
+
+
+def a_hub_that_turns_callers_away_while_it_is_busy():
+    hub = BusyHub(requests_needed=2)
+    guard = hub.start_guard(["dry", "wet"])
+    for line in guard.stdout:
+        assert "SILENT" not in line, line
+        if "WATER OFF" in line:
+            break
+    assert hub.is_closed and stop(guard) == 0
+
+
+def sensors_that_hang_delay_no_other_at_their_address():
+    guard = HungHouse(requests_needed=1).start_guard(["kitchen", "wet"])
+    began = time_of(next(guard.stdout))
+    warned = time_of(next(line for line in guard.stdout if "WARNING" in line))
+    assert (warned - began).total_seconds() < 0.7
 
 
 def a_stop_with_a_jammed_valve():
@@ -176,6 +233,8 @@ def broken_output_and_a_paused_terminal():
 play_each([
     a_large_house_with_a_sticky_valve,
     a_hub_that_serves_one_connection_at_a_time,
+    a_hub_that_turns_callers_away_while_it_is_busy,
+    sensors_that_hang_delay_no_other_at_their_address,
     a_stop_with_a_jammed_valve,
     a_flood_of_input_and_output_that_nobody_reads,
     a_paused_terminal,

@@ -700,6 +700,56 @@ test "water that was last seen running warns again after a cancel, though the me
   })
 }
 
+// The kitchen is the only floor, and nothing flows.
+fn with_kitchen(options: Str = "", story: fn(HostProcess)) {
+  times = "--warning 1s --recheck 2s --poll 100ms --retry 1s --timeout 500ms"
+  with_devices(["kitchen"], peer_address, "{times} {options}", story)
+}
+
+fn type_at(guard: HostProcess, command: Str, elapsed: Duration) {
+  wait_until(guard, elapsed)
+  guard.type_text("{command}\n")
+}
+
+// Whether this is said once more at about that time, for the `count`th time.
+fn says_again_at(guard: HostProcess, text: Str, elapsed: Duration, count: Int) -> Bool {
+  wait_until(guard, elapsed - 10ms)
+  guard.stdout().count(text) == count - 1
+    and becomes_true(150ms, () => guard.stdout().count(text) == count)
+}
+
+test "a canceled floor whose sensor dies warns again after each cancel, until a shutoff" {
+  Peers.wet_floors.add("kitchen")
+  with_kitchen(guard => {
+    warning = "WARNING: wet floor at kitchen"
+    type_at(guard, "cancel", 500ms)
+    type_at(guard, "snooze 1h", 700ms)
+    wait_until(guard, 1s)
+    set_peer("kitchen", :status(503))
+    expect says_again_at(guard, warning, 2.5s, count: 2)
+    type_at(guard, "cancel", 3s)
+    expect says_again_at(guard, warning, 5s, count: 3)
+    expect says_at(guard, "SHUTTING OFF", 6s) and says(guard, "WATER OFF", within: 200ms)
+    type_at(guard, "reset", 6.5s)
+    wait_until(guard, 9s)
+    expect guard.stdout().count(warning) == 3 and guard.stdout().count("SILENT") == 1
+    expect stop(guard) == (0, quiet_stop)
+  })
+}
+
+test "a canceled floor that read dry before its sensor died doesn't warn again" {
+  Peers.wet_floors.add("kitchen")
+  with_kitchen(guard => {
+    type_at(guard, "cancel", 500ms)
+    wait_until(guard, 1s)
+    Peers.wet_floors.clear()
+    wait_until(guard, 1.5s)
+    set_peer("kitchen", :status(503))
+    wait_until(guard, 5s)
+    expect guard.stdout().count("WARNING") == 1 and Peers.close_requests == 0
+  })
+}
+
 // ## A hub that's busy
 
 fn on_hub(device: Str) -> Text { "{peer_address("hub")}/{device}" }

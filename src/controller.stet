@@ -123,6 +123,13 @@ pub fn Controller.step(edit self, event: Event, now: MonotonicTime) -> Outcome {
   // Each floor's latest reading is remembered through anything, even a shutoff and its reset.
   claim every floor: Size { promises.reading_is_kept(old self, self, floor, event) }
 
+  // A floor that has warned and was last seen wet is never forgotten, even if no reading comes.
+  claim every floor in 0..@floors.size {
+    if (old @floors)[floor] is not :calm and @wet_floors.has(floor) and @shutoff is none {
+      @floors[floor] is :warning(_) or (@floors[floor] is :excused(until) and now <= until)
+    }
+  }
+
   // Water that was last seen running is never forgotten, whatever the owner types.
   claim if old @flow.running_since is not none
       and not (event is :meter_read(rate, _) and rate <= @policy.trickle) {

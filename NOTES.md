@@ -22,6 +22,7 @@ None.
 13. A trickle, which is a reading above 0 and no more than `--trickle`, never starts a flow warning,
     however long it lasts.
 14. A busy hub that's within README.md's limit has every sensor read, and its valve reached.
+15. Silence never makes things look safe: a canceled floor that hasn't read dry warns again.
 
 ## Other rules
 - The floors take their turns in command-line order, the first at once, and the meter comes last. A
@@ -31,7 +32,9 @@ None.
   takes half a turn at most, and a new request to the valve waits as long for such a reading. Either
   leaves a gap of up to 10 ms after the other's answer.
 - A floor that's still wet after a cancel is excused until it reads dry, or for `--recheck` at most,
-  and then warns again. Other sensors aren't excused.
+  and then warns again, whether or not its sensor answers. Other sensors aren't excused. "Still wet"
+  goes by its latest reading, even a dry one from before the cancel. A shutoff ends all this, so after
+  `reset` only a wet reading warns.
 - Water that's still running after a cancel gets a whole new `--max-flow`, counted from the cancel.
 - A warning doesn't end when the floor dries, or the water stops or slows to a trickle. Only the
   owner ends one.
@@ -60,7 +63,7 @@ None.
 - A new snooze replaces the one before it, even if it's shorter.
 - Running water is timed from the first reading above `--trickle`, until one that isn't, and only
   meanwhile does `status` say `water running for`. So if the meter goes silent while water runs, the
-  warning still comes, and comes again after each cancel. Otherwise silence starts no warning.
+  warning still comes, and comes again after each cancel. Otherwise its silence starts no warning.
 - A sensor is silent after three missed readings in a row. A late, failed or garbled answer is a miss.
   One that isn't whole within `--timeout` "took too long", however much of it came.
 - Changing the machine's date moves no countdown. Time that the machine spends asleep isn't counted.

@@ -105,6 +105,8 @@ is the decision to tell you. Printing and sending it are only tested, and no cou
 - Outside a shutoff, a wet reading starts a warning whatever the snooze, unless you canceled that
   floor's warning less than `--recheck` ago and it hasn't read dry since. That a cancel does keep a
   wet floor quiet for that long is only tested.
+- Once `--recheck` has passed, a canceled floor whose latest reading was wet warns again with no need
+  of a new reading, unless a shutoff has begun. Any other floor's warning takes a wet reading.
 - During a shutoff, a wet reading is announced at once, and just once, unless that floor's previous
   reading was wet too. It starts no countdown, and changes neither the requests nor the confirmation.
 - Outside a shutoff, water that has run too long starts a warning as soon as no snooze is in force.

@@ -211,6 +211,7 @@ pub fn Controller.step(edit self, event: Event, now: MonotonicTime) -> Outcome {
 
   if @shutoff is none {
     @guard(event, now, edit notices)
+    @recheck_floors(now, edit notices)
     if @flow.check(now, @policy.max_flow, @policy.warning) { notices.push(:warning(:meter)) }
   } else {
     @follow_shutoff(event, now, edit notices)
@@ -259,6 +260,32 @@ fn Controller.guard(edit self, event: Event, now: MonotonicTime, edit notices: L
     :resume => @resume(now, edit notices)
     :reset => notices.push(:nothing_to_reset)
     :tick | :valve_accepted(_) => {}
+  }
+}
+
+// This goes by each floor's latest reading and waits for no new one, as a flooded sensor may die.
+fn Controller.recheck_floors(edit self, now: MonotonicTime, edit notices: List<Notice>) {
+  proved require @shutoff is none
+
+  claim identical(self, Controller { ..old self, floors: @floors })
+  claim @floors.size == (old @floors).size
+  claim every floor, alarm in old @floors {
+    is_due = alarm is :excused(until) and until < now and @wet_floors.has(floor)
+    @floors[floor] == if is_due { :warning(now + @policy.warning) } else { alarm }
+  }
+
+  claim every notice: Notice {
+    is_new = notice is :warning(sensor)
+      and promises.warning_end(old self, sensor) is none
+      and promises.warning_end(self, sensor) is not none
+    notices.count(given => given == notice)
+      == (old notices).count(given => given == notice) + if is_new { 1 } else { 0 }
+  }
+
+  for floor in 0..@floors.size {
+    if @wet_floors.has(floor) and @floors[floor].recheck(now, @policy.warning) {
+      notices.push(:warning(:floor(floor)))
+    }
   }
 }
 

@@ -85,6 +85,29 @@ test "an excused floor that dries and gets wet again warns at once" {
   expect controller.step(kitchen_wet, at(1s)) == says([:warning(kitchen)])
 }
 
+test "with no new reading, a canceled floor warns again just if it was last seen wet" {
+  var controller = home()
+  (events, warns): (List<Event>, Bool) = each(
+    ([:cancel], true),
+    ([:cancel, kitchen_dry], false),
+    ([kitchen_dry, :cancel], false),
+    ([kitchen_dry, :cancel, kitchen_wet], true),
+  )
+  _ = controller.step(kitchen_wet, at(0s))
+  for event in events { _ = controller.step(event, at(0s)) }
+  expect controller.step(:tick, at(15m - 1us)) == says([])
+  expect controller.step(:tick, at(15m + 1us)) == says(if warns { [:warning(kitchen)] } else { [] })
+}
+
+test "floors that warn again just as a cancel comes are told last, and their warnings stand" {
+  var controller = home()
+  for event in [cellar_wet, kitchen_wet, :cancel] { _ = controller.step(event, at(0s)) }
+  expect controller.step(:cancel, at(16m))
+    == says([:nothing_to_cancel, :warning(kitchen), :warning(cellar)])
+  expect controller.step(:tick, at(17m - 1us)) == says([])
+  expect controller.step(:tick, at(17m)) == closes([:shutting_off(kitchen)])
+}
+
 test "a cancel can't be given in advance" {
   var controller = home()
   expect controller.step(:cancel, at(0s)) == says([:nothing_to_cancel])
@@ -154,6 +177,7 @@ test "a cancel that names the flow gives it a new allowance, and leaves a floor'
   expect controller.step(:cancel_only(:meter), at(31m)) == says([:canceled(:meter)])
   expect controller.warnings() == [(kitchen, at(32m))]
   expect controller.step(:cancel_only(kitchen), at(31m + 1s)) == says([:canceled(kitchen)])
+  expect controller.step(kitchen_dry, at(32m)) == says([])
   expect controller.meter(8.0, 61m) == says([])
   expect controller.meter(8.0, 61m + 1us) == says([:warning(:meter)])
 }

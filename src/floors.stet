@@ -16,6 +16,13 @@ pub fn FloorAlarm.read(edit self, is_wet: Bool, now: MonotonicTime, countdown: D
   is_wet
 }
 
+// Starts a warning if an excuse has run out, and returns whether it did.
+pub fn FloorAlarm.recheck(edit self, now: MonotonicTime, countdown: Duration) -> Bool {
+  is_due = self is :excused(until) and until < now
+  if is_due { self = :warning(now + countdown) }
+  is_due
+}
+
 pub fn FloorAlarm.canceled(self, excused_until: MonotonicTime) -> FloorAlarm {
   if self is :warning(_) { :excused(excused_until) } else { self }
 }

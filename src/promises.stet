@@ -44,7 +44,7 @@ spec fn cancels_flow(event: Event) -> Bool { event is :cancel | :cancel_only(som
 pub spec fn floor_warning_is_fair(
   was: Controller,
   next: Controller,
-  floor: Int,
+  floor: Size,
   event: Event,
   now: MonotonicTime,
   outcome: Outcome,
@@ -56,10 +56,12 @@ pub spec fn floor_warning_is_fair(
       next.floors[floor] == was.floors[floor]
     }
   } else if next.floors[floor] is :warning(ends) {
-    event is :floor_read(wet, true)
-      and wet == floor
-      and ends == now + was.policy.warning
-      and outcome.notices.has(:warning(:floor(wet)))
+    is_due = match was.floors[floor] {
+      :excused(until) => until <= now and next.wet_floors.has(floor)
+      else => event == :floor_read(floor, true)
+    }
+
+    is_due and ends == now + was.policy.warning and outcome.notices.has(:warning(:floor(floor)))
   } else {
     true
   }

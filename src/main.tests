@@ -750,6 +750,78 @@ test "a canceled floor that read dry before its sensor died doesn't warn again" 
   })
 }
 
+// The valve refuses, and the meter goes silent after NO FLOW.
+fn with_meter_lost(story: fn(HostProcess)) {
+  Peers.wet_floors.add("kitchen")
+  with_kitchen(guard => {
+    set_peer("valve", :status(503))
+    expect says_at(guard, no_flow, 1s)
+    wait_until(guard, 1.6s)
+    set_peer("meter", :status(503))
+    expect says_at(guard, "SILENT: the meter", 1.8s)
+    story(guard)
+  })
+}
+
+test "a meter that goes silent after NO FLOW leaves the shutoff unconfirmed until it reads 0" {
+  with_meter_lost(guard => {
+    wait_until(guard, 3.5s)
+    set_peer("valve", :ok)
+    expect says_at(guard, "and it accepted", 4s)
+    wait_until(guard, 4.6s)
+    expect not guard.stdout().contains("WATER OFF")
+    expect reply_to(guard, "status")
+      == ["Status: shutoff UNCONFIRMED; wet floor at kitchen; the meter is SILENT."]
+    expect reply_to(guard, "reset") == ["Can't reset: the shutoff is still unconfirmed."]
+    if each(true, false) {
+      expect stop(guard) == (3, unconfirmed_stop)
+      return
+    }
+
+    wait_until(guard, 5.7s)
+    expect Peers.close_requests == 2 and not guard.stdout().contains("WATER OFF")
+    set_peer("meter", :ok)
+    expect says(guard, "WATER OFF", within: 150ms)
+    wait(2s)
+    expect ["WATER OFF", "NO FLOW", "SHUTTING OFF"].all(text => guard.stdout().count(text) == 1)
+    expect Peers.close_requests == 2 and stop(guard) == (0, off_stop)
+  })
+}
+
+test "a meter that comes back before the valve has accepted gives NO FLOW again" {
+  with_meter_lost(guard => {
+    wait_until(guard, 5.69s)
+    set_peer("meter", :ok)
+    expect says_again_at(guard, no_flow, 5.75s, count: 2)
+    wait_until(guard, 6.5s)
+    expect stop(guard) == (0, unheard_stop)
+  })
+}
+
+test "a meter that goes silent after WATER OFF leaves the water off" {
+  Peers.wet_floors.add("kitchen")
+  with_kitchen(guard => {
+    wait_until(guard, 1.6s)
+    set_peer("meter", :status(503))
+    wait_until(guard, 3s)
+    expect reply_to(guard, "status")
+      == ["Status: the water is off; wet floor at kitchen; the meter is SILENT."]
+  })
+}
+
+test "NO FLOW outlasts a silent floor, and two misses of the meter" {
+  Peers.wet_floors.add("kitchen")
+  with_kitchen(guard => {
+    for name in ["valve", "kitchen"] { set_peer(name, :status(503)) }
+    wait_until(guard, 1.6s)
+    set_peer("meter", :status(503))
+    wait_until(guard, 1.8s)
+    expect reply_to(guard, "status") == [
+      "Status: no flow, but the valve may still be open; wet floor at kitchen; the kitchen sensor is SILENT.",
+    ]
+  })
+}
+
 // ## A hub that's busy
 
 fn on_hub(device: Str) -> Text { "{peer_address("hub")}/{device}" }

@@ -22,6 +22,7 @@ pub type Event =
   | tick  // Only time has passed.
   | floor_read(floor: Size, is_wet: Bool)
   | meter_read(rate: Rate, asked_at: MonotonicTime)
+  | meter_silent  // It has just been reported as SILENT, and stays so until its next reading.
   | valve_accepted(sent_at: MonotonicTime)
   | cancel
   | cancel_only(Sensor?)  // It's none for an id that isn't any sensor's latest.
@@ -68,6 +69,7 @@ pub type Controller {
   pub readonly wet_floors: Set<Size> = Set(),  // those whose latest reading was wet
   pub readonly flow: FlowAlarm = FlowAlarm(),
   pub readonly shutoff: Shutoff? = none,
+  meter_is_silent: ProofOnly<Bool> = proof_only(false),
 }
   // No countdown is left over to run out just after a reset.
   claim if @shutoff is not none {
@@ -152,6 +154,12 @@ pub fn Controller.step(edit self, event: Event, now: MonotonicTime) -> Outcome {
   // Nobody is told that the water is off while the valve has refused every request.
   claim if result.notices.has(:water_off) { @shutoff is some(current) and current.was_heard }
 
+  // Nobody is told that the flow has stopped while the meter is silent.
+  claim @meter_is_silent == promises.is_meter_silent(old @meter_is_silent, event)
+  claim if @meter_is_silent {
+    not result.notices.has(:water_off) and not result.notices.has(:no_flow)
+  }
+
   // The requests go on until the shutoff is confirmed and the valve has accepted one.
   claim promises.keeps_trying(old self, self, event, now, result)
   claim promises.heard_needs_acceptance(old self, self, event)
@@ -196,6 +204,8 @@ pub fn Controller.step(edit self, event: Event, now: MonotonicTime) -> Outcome {
       if promises.has_run_out(self, later) { later >= now + @policy.warning }
     }
   }
+
+  @meter_is_silent = proof_only(promises.is_meter_silent(@meter_is_silent, event))
 
   // Countdowns come before the event, so that a late cancel can't win by arriving ahead of a tick.
   var notices = List<Notice>()
@@ -259,7 +269,7 @@ fn Controller.guard(edit self, event: Event, now: MonotonicTime, edit notices: L
     }
     :resume => @resume(now, edit notices)
     :reset => notices.push(:nothing_to_reset)
-    :tick | :valve_accepted(_) => {}
+    :tick | :meter_silent | :valve_accepted(_) => {}
   }
 }
 
@@ -364,7 +374,7 @@ fn Controller.follow_shutoff(
       @shutoff = none
       return notices.push(if earlier is :water_off { :was_reset } else { :was_reset_unheard })
     }
-    :tick | :floor_read(_, _) => {}
+    :tick | :floor_read(_, _) | :meter_silent => {}
   }
 
   if current.progress() == earlier { return }

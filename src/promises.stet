@@ -167,6 +167,10 @@ pub spec fn long_flow_warns(
   snooze_is_the_owners and (next.flow.warning_ends is not none or not is_flow_due(next, now))
 }
 
+pub spec fn is_meter_silent(was_silent: Bool, event: Event) -> Bool {
+  event is :meter_silent or (was_silent and event is not :meter_read(_, _))
+}
+
 spec fn is_confirmed(state: Controller) -> Bool {
   state.shutoff is some(shutoff) and shutoff.is_confirmed
 }

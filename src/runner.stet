@@ -45,10 +45,11 @@ type Input =
   | command(Command, caller: Ticket?)  // There's a caller if it came from the phone.
   | stop
 
-fn Input.as_event(self, ids: WarningIds) -> Event {
+fn Input.as_event(self, ids: WarningIds, went_silent: Bool) -> Event {
   match self {
     :event(event) | :answered(_, event) | :command(:tell(event), _) => event
     :command(:cancel_id(id), _) => :cancel_only(ids.sensor(id))
+    :missed(:meter, _) if went_silent => :meter_silent
     :missed(_, _) | :command(:status | :help, _) | :stop => :tick
   }
 }
@@ -95,6 +96,8 @@ fn control(home: Home, close_valve: fn(MonotonicTime)) -> Controller {
       :event(sent) | :answered(_, sent) | :command(:tell(sent), _) => event == sent
       :command(:cancel_id(id), _) =>
         event is :cancel_only(named) and last WarningIds.sensor(_, id) returned named
+      :missed(:meter, _) => last Silence.note_miss(_, :meter) returned is_reported
+        and event == if is_reported { Event.meter_silent } else { Event.tick }
       :missed(_, _) | :command(:status | :help, _) | :stop => event is :tick
     }
   }
@@ -107,13 +110,14 @@ fn control(home: Home, close_valve: fn(MonotonicTime)) -> Controller {
   loop {
     input = next_input()
     now = Clock.monotonic()
+    went_silent = input is :missed(missing, _) and silence.note_miss(missing)
     match input {
       :answered(sensor, _) => if silence.note_answer(sensor) { say(words.answering_again(sensor)) }
-      :missed(sensor, fault) => if silence.note_miss(sensor) { say(words.silent(sensor, fault)) }
+      :missed(sensor, fault) => if went_silent { say(words.silent(sensor, fault)) }
       :event(_) | :command(_, _) | :stop => {}
     }
 
-    outcome = state.step(input.as_event(ids), now)
+    outcome = state.step(input.as_event(ids, went_silent), now)
     var answer = ""
     for notice in outcome.notices {
       line = word_notice(home, words, notice, edit ids)

@@ -22,7 +22,8 @@ None.
 13. A trickle, which is a reading above 0 and no more than `--trickle`, never starts a flow warning,
     however long it lasts.
 14. A busy hub that's within README.md's limit has every sensor read, and its valve reached.
-15. Silence never makes things look safe: a canceled floor that hasn't read dry warns again.
+15. Silence never makes things look safe: a canceled floor that hasn't read dry warns again, and
+    `WATER OFF` is never announced while the meter is `SILENT`.
 
 ## Other rules
 - The floors take their turns in command-line order, the first at once, and the meter comes last. A
@@ -50,7 +51,10 @@ None.
 - A confirmed shutoff stays in force until `reset`. Any flow before that makes it unconfirmed again:
   the valve is told to close with no new warning, and the reading and the acceptance are needed anew.
 - To a shutoff, a trickle is flow (rule 5). It confirms none, and makes a confirmed one unconfirmed.
-- A meter that goes silent after a confirmed shutoff is reported, and the shutoff stays confirmed.
+- When a silent meter undoes `NO FLOW`, only `SILENT` is said. Requests and reminders keep their times,
+  and an acceptance meanwhile counts. The next reading of 0 gives `WATER OFF`, or `NO FLOW` again. One
+  above 0 gives no line, as in any unconfirmed shutoff.
+- A meter that goes silent after `WATER OFF` is reported, and the shutoff stays confirmed.
 - Nothing is saved, so after a restart a leak has to be noticed again, and gets a new warning.
 - Each sensor has a countdown of its own, and the first to run out starts the shutoff.
 - A cancel or a snooze that comes just as the countdown runs out is too late.

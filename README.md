@@ -3,6 +3,7 @@ Watches a home's flow meter and wet-floor sensors. A wet floor, or water that ru
 a warning. Unless you cancel it, leakguard tells the main valve to close, and keeps telling it until
 a fresh reading shows no flow and the valve has accepted a request. Only then does it say `WATER OFF`.
 `NO FLOW` means that it has the reading alone, so the valve may still be open. It never opens the valve.
+If the meter goes `SILENT` between `NO FLOW` and `WATER OFF`, the shutoff is unconfirmed again.
 Until `WATER OFF` or `reset`, it says `STILL TRYING` every two minutes, or every `--remind`.
 
 Build it with `stet release -o out/leakguard`, and run it with your devices' addresses:
@@ -122,6 +123,9 @@ is the decision to tell you. Printing and sending it are only tested, and no cou
 - `WATER OFF` is given once, when the shutoff is confirmed and the valve has accepted a request that
   was sent since it began, or began again. With the confirmation alone, `NO FLOW` is given once, and
   a `reset` tells you to check the valve.
+- Neither is given from when the meter is reported as silent until its next reading. That report undoes
+  a confirmation unless the water is off, and moves no request or reminder. Counting the misses that
+  bring it is only tested.
 - A reminder is given whenever another `--remind` has passed since the shutoff began, or began again.
   It gives that time, rounded down to a multiple of `--remind`. None is given once the water is off,
   or after a `reset`.
@@ -132,9 +136,9 @@ is the decision to tell you. Printing and sending it are only tested, and no cou
 These hold of the code around them, in src/runner.stet, src/wording.stet, src/ending.stet and
 src/main.stet.
 - A meter reading is dated from before it was asked for, however late the answer comes.
-- No reading is made up or changed, and a missed one counts only as time passing. The valve counts
-  as having accepted just when a request to it succeeded. The queue that carries these to the
-  controller is only tested.
+- No reading is made up or changed, and a missed one counts only as time passing, or as the meter
+  going silent. The valve counts as having accepted just when a request to it succeeded. The queue
+  that carries these to the controller is only tested.
 - Ctrl-Z is never taken for a stop. That it doesn't freeze the program is only tested.
 - The words chosen for `status` and for the last line say that the water is off just when the shutoff
   is confirmed and the valve has accepted. With the confirmation alone, they say that the valve may

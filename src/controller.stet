@@ -78,11 +78,16 @@ pub type Controller {
       and every alarm in @floors { alarm is :calm }
   }
 
+  // A silent meter's last reading never vouches for a valve that may be open.
+  claim if @meter_is_silent and @shutoff is some(current) {
+    current.was_heard or not current.is_confirmed
+  }
+
 pub fn Controller.new(policy: Policy, floor_count: Size) -> Controller {
   claim result.policy == policy and result.floors.size == floor_count and result.shutoff is none
   claim result.flow.warning_ends is none and result.flow.running_since is none
   claim result.flow.snoozed_until is none and every alarm in result.floors { alarm is :calm }
-  claim result.wet_floors.is_empty()
+  claim result.wet_floors.is_empty() and not result.meter_is_silent
 
   Controller { policy, floors: List.filled(floor_count, FloorAlarm.calm) }
 }
@@ -165,7 +170,7 @@ pub fn Controller.step(edit self, event: Event, now: MonotonicTime) -> Outcome {
   claim promises.heard_needs_acceptance(old self, self, event)
 
   // Reminders are counted from when the shutoff began, or began again, and none is repeated.
-  claim promises.reminders_are_counted(old self, self, now)
+  claim promises.reminders_are_counted(old self, self, event, now)
 
   // Nobody is sent to the main for nothing, or told of more time than has passed.
   claim every length: Duration {
@@ -205,7 +210,7 @@ pub fn Controller.step(edit self, event: Event, now: MonotonicTime) -> Outcome {
     }
   }
 
-  @meter_is_silent = proof_only(promises.is_meter_silent(@meter_is_silent, event))
+  if event is :meter_read(_, _) { @meter_is_silent = proof_only(false) }
 
   // Countdowns come before the event, so that a late cancel can't win by arriving ahead of a tick.
   var notices = List<Notice>()
@@ -228,6 +233,7 @@ pub fn Controller.step(edit self, event: Event, now: MonotonicTime) -> Outcome {
     if @take_reminder(now) is some(length) { notices.push(:still_trying(length)) }
   }
 
+  if event is :meter_silent { @meter_is_silent = proof_only(true) }
   Outcome { closes_valve: @take_request(now), notices }
 }
 
@@ -361,11 +367,14 @@ fn Controller.follow_shutoff(
   now: MonotonicTime,
   edit notices: List<Notice>,
 ) {
+  proved require if event is :meter_read(_, _) { not @meter_is_silent }
+
   edit current = @shutoff else panic("there's a shutoff to follow")
   earlier = current.progress()
   match event {
     // Even a trickle shows that the water isn't off.
     :meter_read(rate, asked_at) => current.read_meter(rate > 0.0, asked_at, now)
+    :meter_silent => return current.note_meter_silent()  // The SILENT line is all that's said.
     :valve_accepted(sent_at) => current.note_accepted(sent_at)
     :cancel | :cancel_only(_) | :snooze(_) => notices.push(:too_late)
     :resume => return @resume(now, edit notices)
@@ -374,7 +383,7 @@ fn Controller.follow_shutoff(
       @shutoff = none
       return notices.push(if earlier is :water_off { :was_reset } else { :was_reset_unheard })
     }
-    :tick | :floor_read(_, _) | :meter_silent => {}
+    :tick | :floor_read(_, _) => {}
   }
 
   if current.progress() == earlier { return }

@@ -297,6 +297,17 @@ test "an acceptance that's left over from before the water flowed again doesn't 
   expect controller.step(:valve_accepted(at(62s)), at(65s)) == says([:water_off])
 }
 
+test "a silent meter undoes NO FLOW, and the requests and reminders keep their times" {
+  var controller = shutting_off()
+  expect controller.meter(0.0, 61s) == says([:no_flow])
+  expect controller.step(:meter_silent, at(62s)) == says([])
+  expect controller.step(:valve_accepted(at(1m)), at(63s)) == says([])
+  expect controller.step(each(:tick, :meter_read(30.0, at(64s))), at(64s)) == says([])
+  expect controller.step(:tick, at(65s)) == closes([])
+  expect controller.step(:tick, at(3m)) == closes([:still_trying(2m)])
+  expect controller.meter(0.0, 4m) == says([:water_off])
+}
+
 test "a floor's first reading is announced if it's wet, even just as the shutoff begins" {
   var controller = home()
   _ = controller.step(kitchen_wet, at(0s))

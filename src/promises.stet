@@ -175,8 +175,8 @@ spec fn is_confirmed(state: Controller) -> Bool {
   state.shutoff is some(shutoff) and shutoff.is_confirmed
 }
 
-spec fn flows_again(was: Controller, next: Controller) -> Bool {
-  is_confirmed(was) and next.shutoff is not none and not is_confirmed(next)
+spec fn flows_again(was: Controller, event: Event) -> Bool {
+  is_confirmed(was) and event is :meter_read(rate, _) and rate > 0.0
 }
 
 spec fn was_heard(state: Controller) -> Bool {
@@ -196,7 +196,7 @@ pub spec fn confirming_needs_fresh_reading(
   outcome: Outcome,
 ) -> Bool {
   shutoff = next.shutoff else return not outcome.notices.has(:water_off)
-  began = if was.shutoff is some(earlier) and not flows_again(was, next) {
+  began = if was.shutoff is some(earlier) and not flows_again(was, event) {
     earlier.began
   } else {
     now
@@ -204,6 +204,7 @@ pub spec fn confirming_needs_fresh_reading(
 
   should_be_confirmed = match event {
     :meter_read(rate, asked_at) => rate == 0.0 and (is_confirmed(was) or asked_at > began)
+    :meter_silent => is_off(was)
     else => is_confirmed(was)
   }
 
@@ -224,7 +225,7 @@ pub spec fn keeps_trying(
       and (was.shutoff is none or (is_confirmed(was) and event is :reset))
 
   // A shutoff that begins, or begins again, asks at once.
-  due = if was.shutoff is some(earlier) and not flows_again(was, next) {
+  due = if was.shutoff is some(earlier) and not flows_again(was, event) {
     earlier.next_request
   } else {
     now
@@ -238,24 +239,38 @@ pub spec fn keeps_trying(
 pub spec fn heard_needs_acceptance(was: Controller, next: Controller, event: Event) -> Bool {
   shutoff = next.shutoff else return true
   is_accepted = event is :valve_accepted(sent_at) and sent_at >= shutoff.began
-  was_heard(next) == (is_accepted or (was_heard(was) and not flows_again(was, next)))
+  was_heard(next) == (is_accepted or (was_heard(was) and not flows_again(was, event)))
 }
 
 // The length that the latest reminder gave, or 0s if this shutoff has had none.
-spec fn last_reminder(was: Controller, next: Controller) -> Duration {
-  if was.shutoff is some(earlier) and not flows_again(was, next) { earlier.reminded_of } else { 0s }
+spec fn last_reminder(was: Controller, event: Event) -> Duration {
+  if was.shutoff is some(earlier) and not flows_again(was, event) {
+    earlier.reminded_of
+  } else {
+    0s
+  }
 }
 
-spec fn due_reminder(was: Controller, next: Controller, now: MonotonicTime) -> Duration? {
+spec fn due_reminder(
+  was: Controller,
+  next: Controller,
+  event: Event,
+  now: MonotonicTime,
+) -> Duration? {
   shutoff = next.shutoff else return none
   elapsed = now - shutoff.began
-  is_due = not is_off(next) and elapsed >= last_reminder(was, next) + was.policy.remind
+  is_due = not is_off(next) and elapsed >= last_reminder(was, event) + was.policy.remind
   if is_due { elapsed.round_down(was.policy.remind) } else { none }
 }
 
-pub spec fn reminders_are_counted(was: Controller, next: Controller, now: MonotonicTime) -> Bool {
+pub spec fn reminders_are_counted(
+  was: Controller,
+  next: Controller,
+  event: Event,
+  now: MonotonicTime,
+) -> Bool {
   shutoff = next.shutoff else return true
-  shutoff.reminded_of == (due_reminder(was, next, now) else last_reminder(was, next))
+  shutoff.reminded_of == (due_reminder(was, next, event, now) else last_reminder(was, event))
 }
 
 pub spec fn reset_ends_shutoff(was: Controller, next: Controller, event: Event) -> Bool {
@@ -295,14 +310,14 @@ pub spec fn notice_is_truthful(
     :snooze_ended => event is :resume and is_snoozed(was, now)
     :not_snoozed => event is :resume and not is_snoozed(was, now)
     :shutting_off(_) => return true  // See shutoff_is_announced, which allows for a tie.
-    :still_trying(length) => due_reminder(was, next, now) == length
+    :still_trying(length) => due_reminder(was, next, event, now) == length
     :too_late => event is :cancel | :cancel_only(_) | :snooze(_) and next.shutoff is not none
     :wet_during_shutoff(floor) => event == :floor_read(floor, true)
       and not was.wet_floors.has(floor)
       and next.shutoff is not none
     :no_flow => may_be_open(next) and not may_be_open(was)
     :water_off => is_off(next) and not is_off(was)
-    :flowing_again => is_confirmed(was) and event is :meter_read(rate, _) and rate > 0.0
+    :flowing_again => flows_again(was, event)
     :was_reset => event is :reset and is_off(was)
     :was_reset_unheard => event is :reset and may_be_open(was)
     :nothing_to_reset => event is :reset and is_guarding(was, next)

@@ -3,7 +3,7 @@
 pub type Shutoff {
   pub readonly began: MonotonicTime,
   pub readonly next_request: MonotonicTime,
-  // A fresh reading has shown no flow, and none since has shown any.
+  // A fresh reading has shown no flow, and none since has shown any. See also note_meter_silent.
   pub readonly is_confirmed: Bool = false,
   // The valve has accepted a request. That only shows that it heard, and not that it closed.
   pub readonly was_heard: Bool = false,
@@ -52,6 +52,11 @@ pub fn Shutoff.read_meter(
   } else if asked_at > @began {
     @is_confirmed = true
   }
+}
+
+// While the valve may be open, water can start to run unseen, so the reading is needed anew.
+pub fn Shutoff.note_meter_silent(edit self) {
+  if @progress() is :no_flow { @is_confirmed = false }
 }
 
 pub fn Shutoff.note_accepted(edit self, sent_at: MonotonicTime) {

@@ -1,4 +1,4 @@
-// Which sensors have gone silent. That's only reported, and never starts a shutoff.
+// Which sensors have gone silent. That alone never starts a shutoff.
 import ./controller { Sensor }
 
 // One or two lost readings are normal on a home network.

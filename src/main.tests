@@ -23,6 +23,7 @@ shared type House {
   meter_delay: Duration = 0s,  // It measures at once, and answers this much later.
   meter_requests: Int = 0,
   alert_status: Int = 200,
+  first_alert_statuses: List<Int> = [],  // These are used up before alert_status.
   alert_delay: Duration = 0s,
   alerts_tried: List<Int> = [],
   alerts: List<(Int, Text)> = [],  // the id and the text of each that was accepted
@@ -67,8 +68,14 @@ fn House.answer(edit self, request: PeerRequest) -> FakeResponse {
       (id, text) = (request.int_at("id"), request.text_at("text"))
       expect request.body == "\{\"id\":{id},\"text\":\"{text}\"}"
       @alerts_tried.push(id)
-      if 200 <= @alert_status <= 299 { @alerts.push((id, text)) }
-      FakeResponse { status: @alert_status, delay_ms: @alert_delay.ms() }
+      status = if @first_alert_statuses.is_empty() {
+        @alert_status
+      } else {
+        @first_alert_statuses.remove(0)
+      }
+
+      if 200 <= status <= 299 { @alerts.push((id, text)) }
+      FakeResponse { status, delay_ms: @alert_delay.ms() }
     }
     else => FakeResponse { body: "\{\"wet\": {@wet_floors.has(request.peer)}}" }
   }
@@ -948,7 +955,7 @@ test "a shutoff is sent as five alerts, from the first line to the last" {
   })
 }
 
-test "an alert that's refused is tried again, ahead of the rest, and holds up nothing else" {
+test "an alert that fails is tried again, ahead of the rest, and holds up nothing else" {
   Peers.alert_status = each(503, 302)
   failing = "ALERTS FAILING: it answered with status {Peers.alert_status}."
   with_alerts(guard => {
@@ -968,6 +975,43 @@ test "an alert that's refused is tried again, ahead of the rest, and holds up no
     expect alert_ids(guard) == [1, 2, 3, 4] and alert_texts()[3] == water_off
     expect guard.stdout().count("ALERTS") == 1 and guard.stdout().count(getting_through) == 1
     expect reply_to(guard, "status") == ["Status: the water is off; wet floor at kitchen."]
+  })
+}
+
+fn refusal(id: Int, status: Int) -> Text {
+  "ALERT REFUSED: alert {id} got status {status}, and won't be sent again."
+}
+
+test "an alert that's refused is given up, and the rest follow at once" {
+  status = each(400, 409, 413, 422)
+  Peers.first_alert_statuses = [status]
+  Peers.wet_floors.add("kitchen")
+  with_kitchen("--notify {peer_address("alerts")}", guard => {
+    wait_until(guard, 500ms)
+    expect Peers.alerts_tried == [1, 2] and alert_texts()[0].starts_with("WARNING")
+    wait_until(guard, 2s)
+    expect reply_to(guard, "status") == ["Status: the water is off; wet floor at kitchen."]
+    expect stop(guard) == (0, off_stop) and alert_ids(guard) == [2, 3, 4, 5]
+    expect Peers.alerts_tried == [1, 2, 3, 4, 5] and guard.stdout().count(refusal(1, status)) == 1
+  })
+}
+
+test "an alert that gets any other status is tried until it's delivered" {
+  Peers.alert_status = each(404, 401, 429, 503)
+  with_kitchen("--notify {peer_address("alerts")}", guard => {
+    expect says_at(guard, "ALERTS FAILING", 2s)
+    wait_until(guard, 2.5s)
+    Peers.alert_status = 200
+    expect says_at(guard, getting_through, 3s) and alert_ids(guard) == [1]
+    expect not guard.stdout().contains("ALERT REFUSED")
+  })
+}
+
+test "an alert that's refused after the last line holds back no other, and nothing is said of it" {
+  Peers.first_alert_statuses = [503, 400]
+  with_kitchen("--notify {peer_address("alerts")}", guard => {
+    wait_until(guard, 500ms)
+    expect stop(guard) == (0, quiet_stop) and alert_texts() == [quiet_stop]
   })
 }
 

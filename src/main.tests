@@ -1015,6 +1015,59 @@ test "an alert that's refused after the last line holds back no other, and nothi
   })
 }
 
+type Status = Int where 200 <= it <= 599
+type Answer = accepts | refuses(u8) | gives(Status)
+
+const refusing_statuses = [400, 409, 413, 422]
+
+fn Answer.status(self) -> Int {
+  match self {
+    :accepts => 200
+    :refuses(which) => refusing_statuses[which % 4]
+    :gives(status) => status
+  }
+}
+
+test "whatever each try is answered, alerts go in order, and only a failure holds any back" (
+  answers: [Answer; 8],
+) {
+  set_time_limit(120s)
+  statuses = answers.map(answer => answer.status())
+  Peers.first_alert_statuses = statuses
+
+  // There are nine alerts: the first line, and a warning for each floor.
+  floors = List.filled_by(8, floor => "floor{floor}")
+  Peers.wet_floors = Set.of(floors)
+  var tried = List<Int>(), reports = List<Text>(), id = 1, failures = 0, held_for = 0s
+  while id <= 9 {
+    status = statuses.get(tried.size) else 200
+    tried.push(id)
+    if status <= 299 {
+      if failures >= 3 { reports.push(getting_through) }
+      failures = 0
+      id += 1
+    } else if refusing_statuses.has(status) {
+      reports.push(refusal(id, status))
+      id += 1
+    } else {
+      failures += 1
+      held_for += 1s
+      if failures == 3 {
+        reports.push("ALERTS FAILING: it answered with status {status}.")
+      }
+    }
+  }
+
+  options = "--poll 500ms --retry 1s --notify {peer_address("alerts")}"
+  with_devices(floors, peer_address, options, guard => {
+    wait_until(guard, held_for + 500ms)
+    expect Peers.alerts_tried == tried
+    said = guard.stdout().lines().map(without_time)
+    expect said.filter(line => line.lower_ascii().starts_with("alert")) == reports
+    expect not reply_to(guard, "status")[0].contains("undelivered")
+  })
+}
+
 test "only three failures in a row are reported, and each such run is" {
   with_alerts(guard => {
     for (failures, reports) in [(2, 0), (2, 0), (3, 1), (4, 2)] {

@@ -14,8 +14,8 @@ None.
 7. When I stop the controller, it tells me truthfully whether a shutoff is unconfirmed.
 8. Neither Ctrl-Z nor Ctrl-D stops the guarding, or takes away my chance to cancel.
 9. A floor that goes from dry to wet during a shutoff is announced at once, and just once.
-10. Alerts reach me in order, and each is tried until it's delivered, 100 newer ones are waiting, or
-    the program stops.
+10. Alerts reach me in order, and each is tried until it's delivered or refused, 100 newer ones are
+    waiting, or the program stops. One that's refused never holds back the rest.
 11. Nobody without my secret can give a command, and a cancel from my phone ends only the warning
     that it names. The secret is never printed or sent.
 12. Neither a dead alert address nor any caller holds up a warning, the valve or a stop.
@@ -87,8 +87,9 @@ None.
   clock, as when it's frozen or `--remind` is under 250 ms, only the latest is said.
 - An alert's `--retry` is counted from its failure. Failures in a row are counted across alerts, and
   the alert that's being sent is among the undelivered, so it can be dropped and still arrive.
+- A refused alert isn't among the undelivered, and neither adds to nor ends the failures in a row.
 - The last line cuts short one wait for `--retry`, so that the last `--timeout` isn't spent waiting.
-  After that line, nothing is said about whether alerts get through.
+  After that line, nothing is said about whether alerts get through or are refused.
 - `cancel ID` can be typed whenever there's `--notify`. Without it there are no ids, so it gets the
   help. An id that's not a running warning's cancels nothing, even if that sensor has warned again.
 - A `WARNING`, a `SHUTTING OFF` or a reminder is never part of the phone's answer, even the warning

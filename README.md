@@ -51,7 +51,9 @@ phone can cancel.
 
     {"id":3,"text":"2027-01-06T08:51:26.826177Z SHUTTING OFF: wet floor at cellar, and nobody canceled."}
 
-They go one at a time, in order. One that gets no 2xx within `--timeout` is sent again after `--retry`,
+They go one at a time, in order. One that gets 400, 409, 413 or 422 is given up, with an `ALERT REFUSED`
+line that's only printed, and the next goes at once.
+Any other that gets no 2xx within `--timeout` is sent again after `--retry`,
 and the third failure in a row prints `ALERTS FAILING`. At most 100 wait. Beyond that the oldest is
 dropped, which leaves a gap in the ids. After the last line they get one more `--timeout` in all.
 
@@ -149,9 +151,10 @@ src/main.stet.
 
 These hold of the alerts and the phone, in src/outbox.stet, src/notifier.stet, src/warning_ids.stet,
 src/phone.stet and src/secret.stet.
-- Alerts are numbered in order. While the program runs, each waits unchanged until it's delivered, or
-  100 newer ones wait.
-- Only the oldest is sent, and it counts as delivered just when its request succeeded. That it's
+- Alerts are numbered in order. While the program runs, each waits unchanged until it's delivered or
+  refused, or 100 newer ones wait.
+- Only the oldest is sent, and it counts as delivered just when its request succeeded. It's given up
+  just when it got 400, 409, 413 or 422. That the next then goes at once, that any other failure is
   tried again, and what the request holds, are only tested.
 - `cancel ID` picks a sensor only if ID is the latest id recorded for it. That each warning records
   the id that you were shown is only tested.
@@ -168,8 +171,8 @@ src/phone.stet and src/secret.stet.
   address, caller or stuck output holds up the rest.
 - **You:** reading options, commands and signals, reporting silent sensors, and putting the `status`
   together.
-- **The phone:** which lines are alerts and which are answers, the reports of failing alerts, their
-  last `--timeout`, reading the secret, and each refusal's status and words.
+- **The phone:** which lines are alerts and which are answers, the reports of failing or refused
+  alerts, their last `--timeout`, reading the secret, and each refusal's status and words.
 - **Output:** the words and order of notices, and printing any line, even the last.
 
 src/main.tests runs the whole program against a fake house, with slow devices, races and network

@@ -9,6 +9,9 @@ const failures_until_reported = 3
 
 pub data Notifier { address: Device, retry: Duration, timeout: Duration }
 
+// A refusal is of the alert itself, so another try would only get the same status.
+type Fate = delivered | refused(status: u16)
+
 // Returns once the outbox is closed and empty, or has been closed for `timeout`.
 pub fn Notifier.run(self) {
   tasks.cancel_when(
@@ -27,7 +30,7 @@ fn Notifier.deliver_each(self) {
   var failures = 0
   while next_alert() is some(alert) {
     was_closed = Alerts.is_closed()
-    @deliver(alert) catch fault {
+    fate = @deliver(alert) catch fault {
       failures += 1
       if failures == failures_until_reported { report("ALERTS FAILING: {fault.describe()}.") }
 
@@ -36,8 +39,14 @@ fn Notifier.deliver_each(self) {
       continue
     }
 
-    if failures >= failures_until_reported { report("Alerts are getting through again.") }
-    failures = 0
+    match fate {
+      :refused(status) =>
+        report("ALERT REFUSED: alert {alert.id} got status {status}, and won't be sent again.")
+      :delivered => {
+        if failures >= failures_until_reported { report("Alerts are getting through again.") }
+        failures = 0
+      }
+    }
   }
 }
 
@@ -47,13 +56,24 @@ fn next_alert() -> Alert? {
   if tasks.is_canceled() { none } else { Alerts.oldest() }
 }
 
-fn Notifier.deliver(self, alert: Alert) {
-  // An alert counts as delivered just when its own request succeeded.
-  claim before Alerts.note_delivered(id) { id == alert.id and Device.post returned _ }
-  claim succeeds == (Alerts.note_delivered called)
+// Fails if the alert has to be tried again.
+fn Notifier.deliver(self, alert: Alert) -> Fate {
+  // An alert stops waiting just when its own request succeeded, or was refused.
+  claim before Alerts.remove(id) { id == alert.id and Device.post called }
+  claim succeeds == (Alerts.remove called)
+  claim (succeeds and result is :delivered) == (Device.post returned _)
+  claim (succeeds and result is :refused(_))
+    == (Device.post failed Fault.status(400 | 409 | 413 | 422))
 
-  @address.post(json.encode(alert))
-  Alerts.note_delivered(alert.id)
+  @address.post(json.encode(alert)) catch fault {
+    :status(code) = fault else fail fault
+    if code is not 400 | 409 | 413 | 422 { fail fault }
+    Alerts.remove(alert.id)
+    return :refused(code)
+  }
+
+  Alerts.remove(alert.id)
+  :delivered
 }
 
 // The outbox closes with the last line, which has to stay last.

@@ -1,4 +1,4 @@
-// The alerts that haven't been delivered yet. Adding one never waits.
+// The alerts that haven't been delivered or refused yet. Adding one never waits.
 import json { Json }
 import tasks
 
@@ -14,15 +14,7 @@ pub const changed = tasks.Notify.new()
 
 pub data Alert is Json { id: Int, text: Text }
 
-pub shared port Alerts = Outbox {
-  add,
-  next_id,
-  oldest,
-  note_delivered,
-  undelivered,
-  close,
-  is_closed,
-}
+pub shared port Alerts = Outbox { add, next_id, oldest, remove, undelivered, close, is_closed }
 
 // With nowhere to send alerts, the outbox is closed from the start.
 default Alerts = Outbox(is_open: false)
@@ -72,7 +64,7 @@ pub fn Outbox.oldest(self) -> Alert? {
 }
 
 // The alert may have been dropped while it was being sent, and then no other takes its place.
-pub fn Outbox.note_delivered(edit self, id: Int) {
+pub fn Outbox.remove(edit self, id: Int) {
   claim @last_id == old @last_id and @is_open == old @is_open
   claim if (old @waiting).first()?.id == id {
     @waiting == (old @waiting)[1..]

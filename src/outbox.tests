@@ -7,9 +7,9 @@ fn holding(count: Int) -> Outbox {
 test "an alert stays the oldest until it's delivered" {
   var outbox = holding(2)
   expect outbox.oldest() == Alert { id: 1, text: "line 1" } and outbox.undelivered() == 2
-  outbox.note_delivered(1)
+  outbox.remove(1)
   expect outbox.oldest() == Alert { id: 2, text: "line 2" }
-  outbox.note_delivered(2)
+  outbox.remove(2)
   outbox.add("line 3")
   expect outbox.oldest() == Alert { id: 3, text: "line 3" } and outbox.undelivered() == 1
 }
@@ -18,7 +18,7 @@ test "beyond 100 the oldest is dropped, and its late delivery costs no other" {
   var outbox = holding(100)
   expect outbox.oldest()?.id == 1
   outbox.add("line 101")
-  outbox.note_delivered(1)
+  outbox.remove(1)
   expect outbox.oldest() == Alert { id: 2, text: "line 2" } and outbox.undelivered() == 100
 }
 

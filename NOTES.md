@@ -11,7 +11,8 @@ None.
 5. I'm told "WATER OFF" or "the water is off" only when a fresh reading has shown no flow and the
    valve has accepted a request. Until then the controller keeps trying, whatever the valve says.
 6. A device that hangs, a flood of input or a screen that nobody reads never holds up the rest.
-7. When I stop the controller, it tells me truthfully whether a shutoff is unconfirmed.
+7. When I stop the controller, it tells me truthfully whether a shutoff is unconfirmed, and its exit
+   code tells me only that.
 8. Neither Ctrl-Z nor Ctrl-D stops the guarding, or takes away my chance to cancel.
 9. A floor that goes from dry to wet during a shutoff is announced at once, and just once.
 10. Alerts reach me in order, and each is tried until it's delivered or refused, 100 newer ones are
@@ -82,7 +83,7 @@ None.
   hurry it. The last line comes after that, but is about the moment of the stop. So it can say that
   the valve may still be open just after the valve is said to have accepted.
 - A reader of the output that falls 1,000 lines behind loses the oldest, and is told how many. After
-  a stop, the last lines wait 2 s for it.
+  a stop, the last lines wait 2 s for it, however much it takes, so its text can end mid-line.
 - Reminders go on after `NO FLOW`. If several multiples of `--remind` pass between two looks at the
   clock, as when it's frozen or `--remind` is under 250 ms, only the latest is said.
 - An alert's `--retry` is counted from its failure. Failures in a row are counted across alerts, and

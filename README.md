@@ -179,5 +179,6 @@ src/main.tests runs the whole program against a fake house, with slow devices, r
 faults. test/run.py runs it with real sockets, signals, job control, stuck or broken output and
 floods of input. test/keys.py presses Ctrl-Z and Ctrl-D at a real terminal, and test/answers.py sends
 answers that stall or are damaged. test/phone.py sends odd requests, idle callers and floods of calls.
+test/readers.py stops it while a pipe, a terminal or a socket has taken only part of its output.
 
 That a reading or a notice names a floor that exists is checked at run time.

@@ -58,9 +58,17 @@ pub fn print_during<R>(work: fn() -> R) -> R {
     result = work()
     Output.close()
     Alerts.close()
-    _ = tasks.sleep(last_lines_wait)  // This ends as soon as they're printed.
+
+    // This is canceled as soon as the last lines are printed.
+    if tasks.sleep(last_lines_wait) is :woke { give_up_on_reader() }
     result
   }, print_until_closed)
+}
+
+// Once standard output is closed, the rest of a write that has begun is discarded. If that write
+// were only canceled, it would get 2 s more, and then turn an exit code of 0 into 101.
+fn give_up_on_reader() {
+  if Exec.standard_stream(:output) is :ok(stream) { Net.close(stream) }
 }
 
 fn print_until_closed() {

@@ -52,10 +52,10 @@ phone can cancel.
     {"id":3,"text":"2027-01-06T08:51:26.826177Z SHUTTING OFF: wet floor at cellar, and nobody canceled."}
 
 They go one at a time, in order. One that gets 400, 409, 413 or 422 is given up, with an `ALERT REFUSED`
-line that's only printed, and the next goes at once.
-Any other that gets no 2xx within `--timeout` is sent again after `--retry`,
-and the third failure in a row prints `ALERTS FAILING`. At most 100 wait. Beyond that the oldest is
-dropped, which leaves a gap in the ids. After the last line they get one more `--timeout` in all.
+line that's only printed, and the next goes at once. Any other that gets no 2xx within `--timeout` is
+sent again after `--retry`, and the third failure in a row prints `ALERTS FAILING`. At most 100 wait.
+Beyond that the oldest is dropped, which leaves a gap in the ids. After the last line they get one more
+`--timeout` in all.
 
 **Commands come in** with `--listen` and `--secret-file`, which need `--notify`. The secret is the
 file's first line, of at least 16 characters. Guesses aren't slowed down, so make it a random one.
@@ -93,6 +93,7 @@ and every floor, on that hub or not. With two floors at the default 2 s, that's 
 needs a longer `--poll`.
 
 A sensor that misses three readings in a row is reported as `SILENT`, and again when it's back.
+A floor that you canceled and that was last seen wet warns again after `--recheck`, even if it's silent.
 [NOTES.md](NOTES.md) has the finer rules, and any open question.
 
 ## What's proved
@@ -167,8 +168,8 @@ src/phone.stet and src/secret.stet.
   sharing a busy hub.
 - **Tasks:** that every reading reaches the controller and nothing else passes for one, that each
   decision starts from the one before, that the countdowns are looked at often and by the right
-  clock, that the valve is asked just when a request falls due, and that no device, input, alert
-  address, caller or stuck output holds up the rest.
+  clock, that the valve is asked just when a request falls due or a busy hub has turned one away, and
+  that no device, input, alert address, caller or stuck output holds up the rest.
 - **You:** reading options, commands and signals, reporting silent sensors, and putting the `status`
   together.
 - **The phone:** which lines are alerts and which are answers, the reports of failing or refused

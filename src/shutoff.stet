@@ -3,7 +3,8 @@
 pub type Shutoff {
   pub readonly began: MonotonicTime,
   pub readonly next_request: MonotonicTime,
-  // A fresh reading has shown no flow, and none since has shown any. See also note_meter_silent.
+  // A fresh reading has shown no flow, and none since has shown any. Nor has the meter gone silent
+  // since then, unless the water was already off.
   pub readonly is_confirmed: Bool = false,
   // The valve has accepted a request. That only shows that it heard, and not that it closed.
   pub readonly was_heard: Bool = false,

@@ -13,7 +13,8 @@ None.
 6. A device that hangs, a flood of input or a screen that nobody reads never holds up the rest.
 7. When I stop the controller, it tells me truthfully whether a shutoff is unconfirmed, and its exit
    code tells me only that.
-8. Neither Ctrl-Z nor Ctrl-D stops the guarding, or takes away my chance to cancel.
+8. Neither Ctrl-Z nor Ctrl-D stops the guarding, or takes away my chance to cancel. The exception is
+   that Ctrl-Z can freeze a `tee` that reads the output, and I then see no warning on the screen.
 9. A floor that goes from dry to wet during a shutoff is announced at once, and just once.
 10. Alerts reach me in order, and each is tried until it's delivered or refused, 100 newer ones are
     waiting, or the program stops. One that's refused never holds back the rest.
@@ -72,7 +73,7 @@ None.
 - A sensor is silent after three missed readings in a row. A late, failed or garbled answer is a miss.
   One that isn't whole within `--timeout` "took too long", however much of it came.
 - Changing the machine's date moves no countdown. Time that the machine spends asleep isn't counted.
-- A line of input over 4,096 bytes is no command, and gets the help.
+- A line of input over 4,096 bytes, counting its line end, is no command, and gets the help.
 - Ctrl-D keeps what's been typed of a line, and only Enter ends it. The first one after some text
   gets no answer. The commands end, with one line, when a pipe or a file does, or the terminal goes.
 - At Ctrl-Z the terminal throws away what hasn't been read: a half-typed line, or one that was

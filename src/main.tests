@@ -85,35 +85,38 @@ with Peers = House {}
 
 const right_secret = "correct-horse-battery"
 
-// Water may run for two minutes, and a warning lasts for 30 seconds.
-fn with_guard(options: Str = "", story: fn(HostProcess)) {
-  with_options("--max-flow 2m --warning 30s {options}", story)
-}
+// These leave --poll, --retry and --timeout at their defaults.
+const lifelike_times = "--max-flow 2m --warning 30s"
 
-// The kitchen is wet from the start, so a shutoff begins just after two seconds.
-fn with_wet_kitchen(story: fn(HostProcess)) {
-  Peers.wet_floors.add("kitchen")
-  with_options("--warning 2s --poll 100ms --retry 1s --timeout 500ms", story)
-}
+// With these, a story takes seconds, and can be timed to a tenth of one.
+const short_times = "--poll 100ms --retry 1s --timeout 500ms"
+const flow_times = "{short_times} --warning 3s --max-flow 1s"
+const recheck_times = "{short_times} --warning 1s --recheck 2s"
+const reminder_times = "{short_times} --warning 2s --remind 3s"
 
-fn with_options(options: Str, story: fn(HostProcess)) {
-  with_devices(["kitchen", "cellar"], peer_address, options, story)
-}
+fn notifying() -> Text { "--notify {peer_address("alerts")}" }
 
-fn with_devices(
-  floor_names: [Text],
-  address: fn(Str) -> Text,
+const listening = "--listen 127.0.0.1:8090 --secret-file secret"
+
+// Starts the program, and plays the story from its first line. This changes nothing in the house.
+fn with_guard(
   options: Str,
+  floors: List<Text> = ["kitchen", "cellar"],
+  on_hub: Bool = false,
   story: fn(HostProcess),
 ) {
-  devices = "--meter {address("meter")} --valve {address("valve")}"
-  floors = floor_names.map(name => "--floor {name} {address(name)}").join(" ")
+  var devices = "--meter {address("meter", on_hub)} --valve {address("valve", on_hub)}"
+  for floor in floors { devices.add(" --floor {floor} {address(floor, on_hub)}") }
   scenarios.run(main, autostart: false, () => {
     write_file("secret", "{right_secret}\n")
-    guard = start_command("{devices} {floors} {options}")
-    expect says(guard, "Watching the meter and {floor_names.size.with_noun("floor sensor")}.")
+    guard = start_command("{devices} {options}")
+    expect says(guard, "Watching the meter and {floors.size.with_noun("floor sensor")}.")
     story(guard)
   })
+}
+
+fn address(name: Str, on_hub: Bool) -> Text {
+  if on_hub { "{peer_address("hub")}/{name}" } else { peer_address(name) }
 }
 
 fn says(guard: HostProcess, text: Str, within: Duration = 3s) -> Bool {
@@ -169,16 +172,16 @@ const warning_stop =
 const no_flow =
   "NO FLOW: a fresh reading shows none, but the valve may still be open. Still asking it to close."
 
-fn burst_pipe() {
+fn burst_pipe(floor: Str) {
   Peers.tap_is_on = true
-  Peers.wet_floors.add("cellar")
+  Peers.wet_floors.add(floor)
 }
 
 // ## Shutting off
 
 test "a burst pipe gets a warning, and then the water is shut off" {
-  with_guard(guard => {
-    burst_pipe()
+  with_guard(lifelike_times, guard => {
+    burst_pipe("cellar")
     expect says(
       guard,
       "WARNING: wet floor at cellar. Shutting off in 30s unless you type `cancel`.",
@@ -192,7 +195,7 @@ test "a burst pipe gets a warning, and then the water is shut off" {
 }
 
 test "a valve that only says that it closed is asked until the flow stops" {
-  with_guard(guard => {
+  with_guard(lifelike_times, guard => {
     Peers.valve_is_jammed = true
     Peers.tap_is_on = true
     expect says(guard, "SHUTTING OFF: water ran for over 2m", within: 153s)
@@ -206,9 +209,9 @@ test "a valve that only says that it closed is asked until the flow stops" {
 }
 
 test "a shutoff that drags on is brought up again at each multiple of --remind" {
-  with_guard("--remind 45s", guard => {
+  with_guard("{lifelike_times} --remind 45s", guard => {
     Peers.valve_is_jammed = true
-    burst_pipe()
+    burst_pipe("cellar")
     expect says(guard, "SHUTTING OFF", within: 33s)
     for length in ["45s", "1m30s"] {
       reminder = "STILL TRYING: {length} since the shutoff began. Close the main by hand."
@@ -222,10 +225,10 @@ test "a shutoff that drags on is brought up again at each multiple of --remind" 
 }
 
 test "a silent meter can't confirm a shutoff, and the stop says so" {
-  with_guard(guard => {
+  with_guard(lifelike_times, guard => {
     wait(5s)  // The last reading shows no flow.
     set_peer("meter", :stall)
-    burst_pipe()
+    burst_pipe("cellar")
     wait(1m)
     expect Peers.valve_is_closed and Peers.close_requests >= 5
     expect says(
@@ -237,7 +240,7 @@ test "a silent meter can't confirm a shutoff, and the stop says so" {
 }
 
 test "a slow meter's \"no flow\" counts only if it was asked for after the shutoff began" {
-  with_guard("--timeout 20s", guard => {
+  with_guard("{lifelike_times} --timeout 20s", guard => {
     Peers.valve_is_jammed = true
     Peers.wet_floors.add("cellar")
     expect says(guard, "WARNING")
@@ -261,7 +264,7 @@ test "a slow meter's \"no flow\" counts only if it was asked for after the shuto
 }
 
 test "a valve that was out of reach is asked again, even though nothing flows" {
-  with_guard(guard => {
+  with_guard(lifelike_times, guard => {
     set_peer("valve", :down)
     Peers.wet_floors.add("kitchen")
     expect says(guard, "Asked the valve to close, but it can't be reached.", within: 35s)
@@ -277,8 +280,8 @@ test "a valve that was out of reach is asked again, even though nothing flows" {
 }
 
 test "water that flows again after a confirmed shutoff is shut off again, with no warning" {
-  with_guard(guard => {
-    burst_pipe()
+  with_guard(lifelike_times, guard => {
+    burst_pipe("cellar")
     expect says(guard, "WATER OFF", within: 36s)
     wait(1m)
 
@@ -300,7 +303,8 @@ test "water that flows again after a confirmed shutoff is shut off again, with n
 }
 
 test "with no flow, the water is called off only once the valve has accepted a request" {
-  with_wet_kitchen(guard => {
+  Peers.wet_floors.add("kitchen")
+  with_guard("{short_times} --warning 2s", guard => {
     set_peer("valve", :status(503))
     wait(2.5s)
     expect not guard.stdout().contains("WATER OFF") and guard.stdout().contains(no_flow)
@@ -318,7 +322,8 @@ test "with no flow, the water is called off only once the valve has accepted a r
 }
 
 test "a reset says to check a valve that never accepted a request, and ends the requests" {
-  with_wet_kitchen(guard => {
+  Peers.wet_floors.add("kitchen")
+  with_guard("{short_times} --warning 2s", guard => {
     set_peer("valve", :status(503))
     wait(2.5s)
     Peers.wet_floors.clear()
@@ -333,7 +338,8 @@ test "a reset says to check a valve that never accepted a request, and ends the 
 }
 
 test "once water flows again, the valve has to accept anew before the water is called off" {
-  with_wet_kitchen(guard => {
+  Peers.wet_floors.add("kitchen")
+  with_guard("{short_times} --warning 2s", guard => {
     wait(3s)
     expect guard.stdout().contains("WATER OFF")
     set_peer("valve", :status(503))
@@ -352,7 +358,8 @@ test "once water flows again, the valve has to accept anew before the water is c
 }
 
 test "a floor that gets wet during a shutoff is announced once each time, and is in the status" {
-  with_wet_kitchen(guard => {
+  Peers.wet_floors.add("kitchen")
+  with_guard("{short_times} --warning 2s", guard => {
     cellar_is_wet = "WET: wet floor at cellar, during a shutoff."
     wait(3s)
     expect guard.stdout().contains("WATER OFF") and not guard.stdout().contains("WET")
@@ -385,7 +392,7 @@ test "a floor that gets wet during a shutoff is announced once each time, and is
 // ## The owner
 
 test "a canceled warning leaves the water on" {
-  with_guard(guard => {
+  with_guard(lifelike_times, guard => {
     Peers.wet_floors.add("kitchen")
     expect says(guard, "WARNING")
     guard.type_text("cancel\n")
@@ -396,7 +403,7 @@ test "a canceled warning leaves the water on" {
 }
 
 test "a floor that stays wet warns again after --recheck, with a whole new countdown" {
-  with_guard("--recheck 45s", guard => {
+  with_guard("{lifelike_times} --recheck 45s", guard => {
     Peers.wet_floors.add("cellar")
     expect says(guard, "WARNING")
     wait(10s)
@@ -413,7 +420,7 @@ test "a floor that stays wet warns again after --recheck, with a whole new count
 }
 
 test "a pool can be filled during a snooze, but not for longer" {
-  with_guard(guard => {
+  with_guard(lifelike_times, guard => {
     guard.type_text("snooze 4m\n")
     Peers.tap_is_on = true
     wait(239s)
@@ -424,7 +431,7 @@ test "a pool can be filled during a snooze, but not for longer" {
 }
 
 test "resume ends a snooze, and the postponed warning gets a whole new countdown" {
-  with_guard(guard => {
+  with_guard(lifelike_times, guard => {
     Peers.tap_is_on = true
     expect says(guard, "WARNING", within: 123s)
     expect reply_to(guard, "snooze 2h") == [
@@ -445,10 +452,10 @@ test "resume ends a snooze, and the postponed warning gets a whole new countdown
 }
 
 test "a wet floor shuts off the water during a snooze, and a reset starts the watch again" {
-  with_guard(guard => {
+  with_guard(lifelike_times, guard => {
     guard.type_text("snooze 2h\n")
     expect says(guard, "snoozed for 2h")
-    burst_pipe()
+    burst_pipe("cellar")
     expect says(guard, "WARNING") and says(guard, "WATER OFF", within: 34s)
 
     Peers.wet_floors.clear()
@@ -461,8 +468,8 @@ test "a wet floor shuts off the water during a snooze, and a reset starts the wa
 }
 
 test "neither a slip nor the end of input stops a shutoff" {
-  with_guard(guard => {
-    burst_pipe()
+  with_guard(lifelike_times, guard => {
+    burst_pipe("cellar")
     expect says(guard, "WARNING")
     guard.type_bytes(concat(["cancle\n\n", [0xff], "\n"]))
     guard.close_input()
@@ -472,8 +479,8 @@ test "neither a slip nor the end of input stops a shutoff" {
 }
 
 test "a line that goes on and on isn't kept, and the next one is obeyed" {
-  with_guard(guard => {
-    burst_pipe()
+  with_guard(lifelike_times, guard => {
+    burst_pipe("cellar")
     expect says(guard, "WARNING")
 
     // Only a program that kept all of this could tell that it's a command.
@@ -484,7 +491,7 @@ test "a line that goes on and on isn't kept, and the next one is obeyed" {
 }
 
 test "a flood of commands doesn't keep a stop waiting" {
-  with_guard(guard => {
+  with_guard(lifelike_times, guard => {
     guard.type_text("status\n".repeat(900))
     guard.signal(:term)
     expect guard.wait_for_exit(5s) == 0
@@ -493,24 +500,20 @@ test "a flood of commands doesn't keep a stop waiting" {
 }
 
 test "the water is shut off even if nobody is reading the output" {
-  with_guard(guard => {
+  with_guard(lifelike_times, guard => {
     guard.close_output()
-    burst_pipe()
+    burst_pipe("cellar")
     expect becomes_true(33s, () => Peers.valve_is_closed) and guard.exit_code() is none
   })
 }
 
 // ## Trickles
 
-// The meter reads `rate` until the story changes it, whatever the valve is told.
-fn with_meter_at(rate: F64, options: Str = "--trickle 0.3", story: fn(HostProcess)) {
+// Jams the valve, so that the meter reads `rate` until the story changes it.
+fn hold_meter_at(rate: F64) {
   Peers.tap_is_on = true
   Peers.tap_rate = rate
   Peers.valve_is_jammed = true
-  with_options(
-    "--max-flow 1s --warning 3s --poll 100ms --retry 1s --timeout 500ms {options}",
-    story,
-  )
 }
 
 fn set_meter(guard: HostProcess, rate: F64, from: Duration) {
@@ -527,7 +530,8 @@ fn says_at(guard: HostProcess, text: Str, elapsed: Duration) -> Bool {
 const flow_warning = "WARNING: water ran for over 1s"
 
 test "a trickle, even of exactly --trickle, is neither timed nor missed" {
-  with_meter_at(0.2, guard => {
+  hold_meter_at(0.2)
+  with_guard("{flow_times} --trickle 0.3", guard => {
     set_meter(guard, 0.3, from: 2s)
     wait_until(guard, 4s)
     expect reply_to(guard, "status") == ["Status: watching."]
@@ -539,7 +543,8 @@ test "a trickle, even of exactly --trickle, is neither timed nor missed" {
 
 test "water that's above --trickle warns, and by default any water is" {
   (rate, options) = each((0.31, "--trickle 0.3"), (0.2, ""), (0.2, "--trickle 0"))
-  with_meter_at(rate, options, guard => {
+  hold_meter_at(rate)
+  with_guard("{flow_times} {options}", guard => {
     expect says_at(guard, flow_warning, 1s)
     wait_until(guard, 2s)
     expect stop(guard) == (0, warning_stop)
@@ -547,7 +552,8 @@ test "water that's above --trickle warns, and by default any water is" {
 }
 
 test "after a trickle, running water is timed from zero" {
-  with_meter_at(7.5, guard => {
+  hold_meter_at(7.5)
+  with_guard("{flow_times} --trickle 0.3", guard => {
     set_meter(guard, 0.2, from: 700ms)
     set_meter(guard, 7.5, from: 1.5s)
     expect says_at(guard, flow_warning, 2.5s)
@@ -557,7 +563,8 @@ test "after a trickle, running water is timed from zero" {
 }
 
 test "a flow warning goes on counting down through a trickle" {
-  with_meter_at(7.5, guard => {
+  hold_meter_at(7.5)
+  with_guard("{flow_times} --trickle 0.3", guard => {
     expect says_at(guard, flow_warning, 1s)
     set_meter(guard, 0.2, from: 1.5s)
     wait_until(guard, 2.5s)
@@ -571,7 +578,8 @@ test "a flow warning goes on counting down through a trickle" {
 }
 
 test "a snooze that ends during a trickle brings no warning, and a wet floor still does" {
-  with_meter_at(7.5, guard => {
+  hold_meter_at(7.5)
+  with_guard("{flow_times} --trickle 0.3", guard => {
     wait_until(guard, 500ms)
     guard.type_text("snooze 2s\n")
     set_meter(guard, 0.2, from: 1.5s)
@@ -587,7 +595,8 @@ test "a snooze that ends during a trickle brings no warning, and a wet floor sti
 }
 
 test "a negative reading is a miss, and not a trickle" {
-  with_meter_at(-0.1, guard => {
+  hold_meter_at(-0.1)
+  with_guard("{flow_times} --trickle 0.3", guard => {
     silent = "SILENT: the meter gives no readings (its answer can't be understood). "
       + "No shutoff can be confirmed."
     wait_until(guard, 1s)
@@ -601,7 +610,8 @@ test "a negative reading is a miss, and not a trickle" {
 
 test "a trickle confirms no shutoff, and undoes one that was confirmed" {
   Peers.wet_floors.add("kitchen")
-  with_meter_at(0.2, guard => {
+  hold_meter_at(0.2)
+  with_guard("{flow_times} --trickle 0.3", guard => {
     wait_until(guard, 6.5s)
     expect reply_to(guard, "status") == ["Status: shutoff UNCONFIRMED; wet floor at kitchen."]
     expect Peers.close_requests == 4 and not guard.stdout().contains("NO FLOW")
@@ -628,7 +638,7 @@ test "a --trickle that's no number of 0 or more gives a reason, before any watch
 // ## Silent sensors
 
 test "a silent sensor is reported once, shuts nothing off, and is reported when it's back" {
-  with_guard(guard => {
+  with_guard(lifelike_times, guard => {
     set_peer("kitchen", each(:stall, :down, :drop, :status(500), :slow(3s)))
     expect says(guard, "SILENT: the kitchen sensor gives no readings", within: 9s)
     wait(1m)
@@ -642,9 +652,9 @@ test "a silent sensor is reported once, shuts nothing off, and is reported when 
 }
 
 test "devices that hang delay neither a warning nor the retries" {
-  with_guard(guard => {
+  with_guard(lifelike_times, guard => {
     for name in ["meter", "kitchen", "valve"] { set_peer(name, :stall) }
-    burst_pipe()
+    burst_pipe("cellar")
     expect says(guard, "WARNING", within: 2.2s) and says(guard, "SHUTTING OFF", within: 30.5s)
     wait(30s)
     expect guard.stdout().count("Asked the valve to close, but it took too long.") == 6
@@ -653,16 +663,16 @@ test "devices that hang delay neither a warning nor the retries" {
 
 test "a sensor that takes all of --timeout is still asked every --poll" {
   Peers.meter_delay = 1h
-  with_guard(guard => {
+  with_guard(lifelike_times, guard => {
     wait_until(guard, 20s)
     expect Peers.meter_requests == 10
   })
 }
 
 test "a valve that hangs for longer than --retry is asked again meanwhile" {
-  with_guard("--timeout 12s", guard => {
+  with_guard("{lifelike_times} --timeout 12s", guard => {
     set_peer("valve", :stall)
-    burst_pipe()
+    burst_pipe("cellar")
     expect says(guard, "SHUTTING OFF", within: 33s)
 
     // The requests go out after 0, 5, 10 and 15 s, and each is given up 12 s later.
@@ -672,16 +682,16 @@ test "a valve that hangs for longer than --retry is asked again meanwhile" {
 }
 
 test "a longer --timeout lets a slow floor sensor warn" {
-  with_guard("--timeout 5s", guard => {
+  with_guard("{lifelike_times} --timeout 5s", guard => {
     set_peer("cellar", :slow(3s))
-    burst_pipe()
+    burst_pipe("cellar")
     expect says(guard, "WARNING: wet floor at cellar", within: 6s)
   })
 }
 
 test "a missed reading passes neither for a dry floor nor for a break in the flow" {
-  with_guard(guard => {
-    burst_pipe()
+  with_guard(lifelike_times, guard => {
+    burst_pipe("cellar")
     expect says(guard, "WARNING")
     guard.type_text("cancel\n")
     wait(30s)
@@ -694,7 +704,7 @@ test "a missed reading passes neither for a dry floor nor for a break in the flo
 }
 
 test "water that was last seen running warns again after a cancel, though the meter is silent" {
-  with_guard(guard => {
+  with_guard(lifelike_times, guard => {
     Peers.tap_is_on = true
     expect says(guard, "WARNING", within: 123s)
     set_peer("meter", :down)
@@ -705,12 +715,6 @@ test "water that was last seen running warns again after a cancel, though the me
     expect becomes_true(2s, () => guard.stdout().count("WARNING") == 2)
     expect becomes_true(31s, () => Peers.valve_is_closed)
   })
-}
-
-// The kitchen is the only floor, and nothing flows.
-fn with_kitchen(options: Str = "", story: fn(HostProcess)) {
-  times = "--warning 1s --recheck 2s --poll 100ms --retry 1s --timeout 500ms"
-  with_devices(["kitchen"], peer_address, "{times} {options}", story)
 }
 
 fn type_at(guard: HostProcess, command: Str, elapsed: Duration) {
@@ -727,7 +731,7 @@ fn says_again_at(guard: HostProcess, text: Str, elapsed: Duration, count: Int) -
 
 test "a canceled floor whose sensor dies warns again after each cancel, until a shutoff" {
   Peers.wet_floors.add("kitchen")
-  with_kitchen(guard => {
+  with_guard(recheck_times, floors: ["kitchen"], guard => {
     warning = "WARNING: wet floor at kitchen"
     type_at(guard, "cancel", 500ms)
     type_at(guard, "snooze 1h", 700ms)
@@ -746,7 +750,7 @@ test "a canceled floor whose sensor dies warns again after each cancel, until a 
 
 test "a canceled floor that read dry before its sensor died doesn't warn again" {
   Peers.wet_floors.add("kitchen")
-  with_kitchen(guard => {
+  with_guard(recheck_times, floors: ["kitchen"], guard => {
     type_at(guard, "cancel", 500ms)
     wait_until(guard, 1s)
     Peers.wet_floors.clear()
@@ -757,21 +761,19 @@ test "a canceled floor that read dry before its sensor died doesn't warn again" 
   })
 }
 
-// The valve refuses, and the meter goes silent after NO FLOW.
-fn with_meter_lost(story: fn(HostProcess)) {
-  Peers.wet_floors.add("kitchen")
-  with_kitchen(guard => {
-    set_peer("valve", :status(503))
-    expect says_at(guard, no_flow, 1s)
-    wait_until(guard, 1.6s)
-    set_peer("meter", :status(503))
-    expect says_at(guard, "SILENT: the meter", 1.8s)
-    story(guard)
-  })
+// The valve answers 503 from the start, and so does the meter once it has given NO FLOW.
+fn lose_meter_after_no_flow(guard: HostProcess) {
+  set_peer("valve", :status(503))
+  expect says_at(guard, no_flow, 1s)
+  wait_until(guard, 1.6s)
+  set_peer("meter", :status(503))
+  expect says_at(guard, "SILENT: the meter", 1.8s)
 }
 
 test "a meter that goes silent after NO FLOW leaves the shutoff unconfirmed until it reads 0" {
-  with_meter_lost(guard => {
+  Peers.wet_floors.add("kitchen")
+  with_guard(recheck_times, floors: ["kitchen"], guard => {
+    lose_meter_after_no_flow(guard)
     wait_until(guard, 3.5s)
     set_peer("valve", :ok)
     expect says_at(guard, "and it accepted", 4s)
@@ -796,7 +798,9 @@ test "a meter that goes silent after NO FLOW leaves the shutoff unconfirmed unti
 }
 
 test "a meter that comes back before the valve has accepted gives NO FLOW again" {
-  with_meter_lost(guard => {
+  Peers.wet_floors.add("kitchen")
+  with_guard(recheck_times, floors: ["kitchen"], guard => {
+    lose_meter_after_no_flow(guard)
     wait_until(guard, 5.69s)
     set_peer("meter", :ok)
     expect says_again_at(guard, no_flow, 5.75s, count: 2)
@@ -807,7 +811,7 @@ test "a meter that comes back before the valve has accepted gives NO FLOW again"
 
 test "a meter that goes silent after WATER OFF leaves the water off" {
   Peers.wet_floors.add("kitchen")
-  with_kitchen(guard => {
+  with_guard(recheck_times, floors: ["kitchen"], guard => {
     wait_until(guard, 1.6s)
     set_peer("meter", :status(503))
     wait_until(guard, 3s)
@@ -818,7 +822,7 @@ test "a meter that goes silent after WATER OFF leaves the water off" {
 
 test "NO FLOW outlasts a silent floor, and two misses of the meter" {
   Peers.wet_floors.add("kitchen")
-  with_kitchen(guard => {
+  with_guard(recheck_times, floors: ["kitchen"], guard => {
     for name in ["valve", "kitchen"] { set_peer(name, :status(503)) }
     wait_until(guard, 1.6s)
     set_peer("meter", :status(503))
@@ -831,14 +835,11 @@ test "NO FLOW outlasts a silent floor, and two misses of the meter" {
 
 // ## A hub that's busy
 
-fn on_hub(device: Str) -> Text { "{peer_address("hub")}/{device}" }
-
-const hub_times = "--warning 1s --recheck 2s --poll 500ms --retry 1s --timeout 500ms"
-
 test "a hub that answers 503 while it's busy has its wet floor read, and its valve closed" {
   floor = each("cellar", "kitchen")
   Peers.wet_floors.add(floor)
-  with_devices(["kitchen", "cellar"], on_hub, hub_times, guard => {
+  options = "--warning 1s --recheck 2s --poll 500ms --retry 1s --timeout 500ms"
+  with_guard(options, on_hub: true, guard => {
     wait_until(guard, 700ms)
     expect guard.stdout().contains("WARNING: wet floor at {floor}")
     wait_until(guard, 6s)
@@ -852,8 +853,9 @@ test "a short --retry doesn't crowd a sensor out, even if the hub stays busy aft
   Peers.hub_delay = 144ms
   Peers.hub_linger = each(0s, 1ms, 5ms)
   Peers.valve_is_jammed = true
-  burst_pipe()
-  with_devices(["cellar"], on_hub, "--poll 600ms --warning 60ms --retry 12ms", guard => {
+  burst_pipe("cellar")
+  options = "--poll 600ms --warning 60ms --retry 12ms"
+  with_guard(options, floors: ["cellar"], on_hub: true, guard => {
     wait_until(guard, 5.99s)
     expect served("cellar").size == 10 and served("meter").size == 10
     expect Peers.close_requests >= 19  // That's one in each turn since the shutoff began.
@@ -885,7 +887,8 @@ test "a hub within the limit serves each sensor in its turn, and the valve whene
   Peers.wet_floors.add(names[floors - 1])
   Peers.tap_is_on = true
   Peers.valve_is_jammed = true
-  with_devices(names, on_hub, "--poll {poll} --warning {warning} --retry {retry}", guard => {
+  options = "--poll {poll} --warning {warning} --retry {retry}"
+  with_guard(options, floors: names, on_hub: true, guard => {
     wait_until(guard, poll * 8 - 1ms)
     began = time_of(guard.stdout())
     expect not guard.stdout().contains("SILENT")
@@ -914,16 +917,6 @@ fn served(device: Str) -> List<Moment> { Peers.hub_served.get(device) else [] }
 
 // ## Alerts
 
-const short_times = "--warning 2s --poll 100ms --retry 1s --timeout 500ms --remind 3s"
-
-// The kitchen is wet from the start, and the water runs until the story turns the tap off.
-fn with_alerts(options: Str = "", story: fn(HostProcess)) {
-  Peers.wet_floors.add("kitchen")
-  Peers.tap_is_on = true
-  Peers.valve_is_jammed = true
-  with_options("{short_times} --notify {peer_address("alerts")} {options}", story)
-}
-
 // Returns the ids of the alerts that arrived, after checking that each is a line as it was printed.
 fn alert_ids(guard: HostProcess) -> List<Int> {
   printed = guard.stdout().lines()
@@ -939,7 +932,9 @@ const water_off =
 const getting_through = "Alerts are getting through again."
 
 test "a shutoff is sent as five alerts, from the first line to the last" {
-  with_alerts(guard => {
+  burst_pipe("kitchen")
+  Peers.valve_is_jammed = true
+  with_guard("{reminder_times} {notifying()}", guard => {
     Peers.alert_status = each(200, 204)
     wait_until(guard, 2.5s)
     Peers.tap_is_on = false
@@ -958,7 +953,9 @@ test "a shutoff is sent as five alerts, from the first line to the last" {
 test "an alert that fails is tried again, ahead of the rest, and holds up nothing else" {
   Peers.alert_status = each(503, 302)
   failing = "ALERTS FAILING: it answered with status {Peers.alert_status}."
-  with_alerts(guard => {
+  burst_pipe("kitchen")
+  Peers.valve_is_jammed = true
+  with_guard("{reminder_times} {notifying()}", guard => {
     wait_until(guard, 1.9s)
     expect Peers.alerts_tried == [1, 1] and not guard.stdout().contains("ALERTS")
     wait_until(guard, 2.5s)
@@ -986,7 +983,7 @@ test "an alert that's refused is given up, and the rest follow at once" {
   status = each(400, 409, 413, 422)
   Peers.first_alert_statuses = [status]
   Peers.wet_floors.add("kitchen")
-  with_kitchen("--notify {peer_address("alerts")}", guard => {
+  with_guard("{recheck_times} {notifying()}", floors: ["kitchen"], guard => {
     wait_until(guard, 500ms)
     expect Peers.alerts_tried == [1, 2] and alert_texts()[0].starts_with("WARNING")
     wait_until(guard, 2s)
@@ -998,7 +995,7 @@ test "an alert that's refused is given up, and the rest follow at once" {
 
 test "an alert that gets any other status is tried until it's delivered" {
   Peers.alert_status = each(404, 401, 429, 503)
-  with_kitchen("--notify {peer_address("alerts")}", guard => {
+  with_guard("{recheck_times} {notifying()}", floors: ["kitchen"], guard => {
     expect says_at(guard, "ALERTS FAILING", 2s)
     wait_until(guard, 2.5s)
     Peers.alert_status = 200
@@ -1009,7 +1006,7 @@ test "an alert that gets any other status is tried until it's delivered" {
 
 test "an alert that's refused after the last line holds back no other, and nothing is said of it" {
   Peers.first_alert_statuses = [503, 400]
-  with_kitchen("--notify {peer_address("alerts")}", guard => {
+  with_guard("{recheck_times} {notifying()}", floors: ["kitchen"], guard => {
     wait_until(guard, 500ms)
     expect stop(guard) == (0, quiet_stop) and alert_texts() == [quiet_stop]
   })
@@ -1058,8 +1055,8 @@ test "whatever each try is answered, alerts go in order, and only a failure hold
     }
   }
 
-  options = "--poll 500ms --retry 1s --notify {peer_address("alerts")}"
-  with_devices(floors, peer_address, options, guard => {
+  options = "--poll 500ms --retry 1s {notifying()}"
+  with_guard(options, floors, guard => {
     wait_until(guard, held_for + 500ms)
     expect Peers.alerts_tried == tried
     said = guard.stdout().lines().map(without_time)
@@ -1069,7 +1066,9 @@ test "whatever each try is answered, alerts go in order, and only a failure hold
 }
 
 test "only three failures in a row are reported, and each such run is" {
-  with_alerts(guard => {
+  burst_pipe("kitchen")
+  Peers.valve_is_jammed = true
+  with_guard("{reminder_times} {notifying()}", guard => {
     for (failures, reports) in [(2, 0), (2, 0), (3, 1), (4, 2)] {
       wait(100ms)
       tried = Peers.alerts_tried.size
@@ -1084,7 +1083,9 @@ test "only three failures in a row are reported, and each such run is" {
 }
 
 test "reminders are sent until the water is off, and start over when it flows again" {
-  with_phone(guard => {
+  burst_pipe("kitchen")
+  Peers.valve_is_jammed = true
+  with_guard("{reminder_times} {notifying()} {listening}", guard => {
     set_peer("valve", :status(503))
     wait_until(guard, 8.5s)
     Peers.tap_is_on = false
@@ -1108,7 +1109,9 @@ test "reminders are sent until the water is off, and start over when it flows ag
 
 test "an alert address that never answers holds up neither the valve nor a stop" {
   Peers.alert_delay = 1h
-  with_alerts(each("", listening), guard => {
+  burst_pipe("kitchen")
+  Peers.valve_is_jammed = true
+  with_guard("{reminder_times} {notifying()} {each("", listening)}", guard => {
     wait_until(guard, 3.3s)  // The third failure comes after the last line.
     expect Peers.close_requests == 2
     guard.signal(:term)
@@ -1119,7 +1122,9 @@ test "an alert address that never answers holds up neither the valve nor a stop"
 
 test "alerts that wait at a stop get a last try, and nothing is said of it" {
   Peers.alert_status = 503
-  with_alerts(guard => {
+  burst_pipe("kitchen")
+  Peers.valve_is_jammed = true
+  with_guard("{reminder_times} {notifying()}", guard => {
     expect says(guard, "ALERTS FAILING")
     wait(300ms)
     is_back = each(true, false)
@@ -1133,7 +1138,9 @@ const no_such_warning = "There's no such warning to cancel."
 
 test "a typed cancel can name a warning by its alert's id, and a bare one ends them all" {
   Peers.wet_floors.add("cellar")
-  with_alerts(guard => {
+  burst_pipe("kitchen")
+  Peers.valve_is_jammed = true
+  with_guard("{reminder_times} {notifying()}", guard => {
     expect reply_to(guard, "cancel 1") == [no_such_warning]
     floor = if alert_texts()[2].contains("cellar") { "cellar" } else { "kitchen" }
     expect reply_to(guard, "cancel 3")
@@ -1145,19 +1152,14 @@ test "a typed cancel can name a warning by its alert's id, and a bare one ends t
 }
 
 test "without alerts there are no ids to cancel" {
-  with_wet_kitchen(guard => {
+  Peers.wet_floors.add("kitchen")
+  with_guard("{short_times} --warning 2s", guard => {
     expect reply_to(guard, each("cancel 1", "cancel 2")) == [commands.help]
     expect says(guard, "SHUTTING OFF")
   })
 }
 
 // ## The phone
-
-const listening = "--listen 127.0.0.1:8090 --secret-file secret"
-
-fn with_phone(options: Str = "", story: fn(HostProcess)) {
-  with_alerts("{listening} {options}", story)
-}
 
 fn caller(sent_secret: Str) -> TestClient {
   anonymous().with_header("authorization", "Bearer {sent_secret}")
@@ -1179,7 +1181,9 @@ const too_late = "Too late: the shutoff has begun. Once the water is off, you ca
 const needs_id = "From your phone, send `cancel ID`, with the id that the warning gave."
 
 test "with a phone, a warning ends with its own alert's id" {
-  with_phone(guard => {
+  burst_pipe("kitchen")
+  Peers.valve_is_jammed = true
+  with_guard("{reminder_times} {notifying()} {listening}", guard => {
     wait_until(guard, 2.5s)
     Peers.tap_is_on = false
     wait_until(guard, 6s)
@@ -1195,7 +1199,9 @@ test "with a phone, a warning ends with its own alert's id" {
 }
 
 test "a cancel from the phone ends only the warning that it names" {
-  with_phone(guard => {
+  burst_pipe("kitchen")
+  Peers.valve_is_jammed = true
+  with_guard("{reminder_times} {notifying()} {listening}", guard => {
     wait_until(guard, 500ms)
     Peers.wet_floors.add("cellar")
     wait_until(guard, 1s)
@@ -1218,7 +1224,7 @@ test "a cancel from the phone ends only the warning that it names" {
 
 test "a bare cancel from the phone is told to name its warning, which goes on meanwhile" {
   Peers.wet_floors.add("kitchen")
-  with_options("{short_times} --notify {peer_address("alerts")} {listening}", guard => {
+  with_guard("{reminder_times} {notifying()} {listening}", guard => {
     wait_until(guard, 1s)
     printed = guard.stdout()
     for body in ["cancel", " Cancel\r\n"] { expect send(body) == (400, [needs_id]) }
@@ -1235,7 +1241,9 @@ test "a bare cancel from the phone is told to name its warning, which goes on me
 }
 
 test "a phone that's behind can't cancel a floor's next warning" {
-  with_phone("--recheck 1s", guard => {
+  burst_pipe("kitchen")
+  Peers.valve_is_jammed = true
+  with_guard("{reminder_times} {notifying()} {listening} --recheck 1s", guard => {
     wait_until(guard, 500ms)
     expect send("cancel 2").0 == 200
     wait_until(guard, 2s)
@@ -1250,7 +1258,9 @@ test "a phone that's behind can't cancel a floor's next warning" {
 
 test "the phone works while alerts fail, and is told how many wait" {
   Peers.alert_status = 503
-  with_phone(guard => {
+  burst_pipe("kitchen")
+  Peers.valve_is_jammed = true
+  with_guard("{reminder_times} {notifying()} {listening}", guard => {
     wait_until(guard, 2.5s)
     Peers.tap_is_on = false
     wait_until(guard, 3.5s)
@@ -1262,30 +1272,27 @@ test "the phone works while alerts fail, and is told how many wait" {
 
 test "the phone can snooze after the input has ended" {
   Peers.tap_is_on = true
-  with_options(
-    "{short_times} --max-flow 1s --notify {peer_address("alerts")} {listening}",
-    guard => {
-      guard.close_input()
-      wait_until(guard, 1.5s)
-      expect says(guard, "Input has ended. Still watching, and taking commands from your phone.")
-      postponed = "The flow warning is postponed until the snooze ends."
-      expect send("snooze 1h")
-        == (200, ["Flow alarms are snoozed for 1h. A wet floor still warns.", postponed])
-      wait_until(guard, 5s)
-      expect alert_ids(guard) == [1, 2, 3] and Peers.close_requests == 0
-      expect alert_texts()[1].ends_with("`snooze 2h`. From your phone, send `cancel 2`.")
-      expect alert_texts()[2] == postponed
+  with_guard("{reminder_times} --max-flow 1s {notifying()} {listening}", guard => {
+    guard.close_input()
+    wait_until(guard, 1.5s)
+    expect says(guard, "Input has ended. Still watching, and taking commands from your phone.")
+    postponed = "The flow warning is postponed until the snooze ends."
+    expect send("snooze 1h")
+      == (200, ["Flow alarms are snoozed for 1h. A wet floor still warns.", postponed])
+    wait_until(guard, 5s)
+    expect alert_ids(guard) == [1, 2, 3] and Peers.close_requests == 0
+    expect alert_texts()[1].ends_with("`snooze 2h`. From your phone, send `cancel 2`.")
+    expect alert_texts()[2] == postponed
 
-      expect send("resume") == (200, ["The snooze is ended."])
-      expect says(guard, "From your phone, send `cancel 4`.")
-      expect send("cancel 4") == (200, ["Canceled: the water may run for another 1s."])
-    },
-  )
+    expect send("resume") == (200, ["The snooze is ended."])
+    expect says(guard, "From your phone, send `cancel 4`.")
+    expect send("cancel 4") == (200, ["Canceled: the water may run for another 1s."])
+  })
 }
 
 test "an answer leaves out the shutoff that began just as the command came" {
   Peers.wet_floors.add("kitchen")
-  with_options("--warning 2s --poll 1h --notify {peer_address("alerts")} {listening}", guard => {
+  with_guard("--warning 2s --poll 1h {notifying()} {listening}", guard => {
     wait_until(guard, 1.9s)
     expect send("resume") == (200, ["There's no snooze to end."])  // The next tick is 250 ms away.
     wait_until(guard, 2.05s)
@@ -1295,7 +1302,9 @@ test "an answer leaves out the shutoff that began just as the command came" {
 }
 
 test "what's refused changes nothing and prints nothing, and idle callers hold up nothing" {
-  with_phone(guard => {
+  burst_pipe("kitchen")
+  Peers.valve_is_jammed = true
+  with_guard("{reminder_times} {notifying()} {listening}", guard => {
     wait_until(guard, 500ms)
     halves: [Str] = [
       "",
@@ -1334,7 +1343,9 @@ test "what's refused changes nothing and prints nothing, and idle callers hold u
 }
 
 test "a phone that can't be set up gives a reason, before any watching" {
-  with_phone(_ => {
+  burst_pipe("kitchen")
+  Peers.valve_is_jammed = true
+  with_guard("{reminder_times} {notifying()} {listening}", _ => {
     write_file("short", "fifteen-letters\n{right_secret}")
     write_file("empty", "")
     free = "--notify http://n --listen 127.0.0.1:8091"
@@ -1356,7 +1367,7 @@ test "a phone that can't be set up gives a reason, before any watching" {
 // ## Starting and stopping
 
 test "each signal stops it cleanly, even while a device hangs" {
-  with_guard(guard => {
+  with_guard(lifelike_times, guard => {
     set_peer("kitchen", :stall)
     wait(3s)
     guard.signal(each(:int, :term, :hup))
@@ -1365,15 +1376,15 @@ test "each signal stops it cleanly, even while a device hangs" {
 }
 
 test "a stop during a warning says that the water was left on" {
-  with_guard(guard => {
-    burst_pipe()
+  with_guard(lifelike_times, guard => {
+    burst_pipe("cellar")
     expect says(guard, "WARNING")
     expect stop(guard) == (0, warning_stop) and Peers.close_requests == 0
   })
 }
 
 test "a stop says that the valve may still be open if it never accepted a request" {
-  with_guard(guard => {
+  with_guard(lifelike_times, guard => {
     set_peer("valve", each(:down, :stall, :status(500), :status(302)))
     Peers.wet_floors.add("kitchen")
     expect says(guard, no_flow, within: 36s)
@@ -1382,9 +1393,9 @@ test "a stop says that the valve may still be open if it never accepted a reques
 }
 
 test "--poll and --retry set how often the devices are asked" {
-  with_guard("--poll 10s --retry 3s", guard => {
+  with_guard("{lifelike_times} --poll 10s --retry 3s", guard => {
     Peers.valve_is_jammed = true
-    burst_pipe()
+    burst_pipe("cellar")
     expect says(guard, "SHUTTING OFF", within: 41s)
     wait(1s)
     readings = Peers.meter_requests
@@ -1421,9 +1432,9 @@ test "a wrong command line is refused" {
 
 test "whatever the network does, the water is never called off while it runs, and ends up off" {
   set_time_limit(120s)
-  with_guard(guard => {
+  with_guard(lifelike_times, guard => {
     Peers.valve_is_jammed = true
-    burst_pipe()
+    burst_pipe("cellar")
 
     // Nothing starts the controller again once it has been killed, so those faults are left out.
     simulate(except: [:crash, :power_loss], () => {
@@ -1443,7 +1454,9 @@ test "whatever the network does, the water is never called off while it runs, an
 
 test "whatever the network does, every alert arrives in order, and a repeat is unchanged" {
   set_time_limit(120s)
-  with_alerts(guard => {
+  burst_pipe("kitchen")
+  Peers.valve_is_jammed = true
+  with_guard("{reminder_times} {notifying()}", guard => {
     set_peer_deadline("alerts", 400ms)  // It doesn't act on a request that the guard has given up.
     simulate(except: [:crash, :power_loss], () => {
       set_peer("alerts", :flaky(40))
@@ -1467,8 +1480,8 @@ test "whatever the network does, every alert arrives in order, and a repeat is u
 
 test "when a cancel races the countdown, the owner is told truly which won" {
   set_time_limit(120s)
-  with_guard(guard => {
-    burst_pipe()
+  with_guard(lifelike_times, guard => {
+    burst_pipe("cellar")
     expect says(guard, "WARNING")
     wait(29.5s + 100ms * Sim.below(10))
     simulate(only: [], () => {
@@ -1483,7 +1496,9 @@ test "when a cancel races the countdown, the owner is told truly which won" {
 
 test "when phones and the keyboard race each other and the countdown, each gets its own answer" {
   set_time_limit(120s)
-  with_phone(guard => {
+  burst_pipe("kitchen")
+  Peers.valve_is_jammed = true
+  with_guard("{reminder_times} {notifying()} {listening}", guard => {
     wait_until(guard, 1.99s + 2ms * Sim.below(10))
     sent = ["cancel 2", "status", "cancel 2", "resume"]
     answers = simulate(only: [], () => {
@@ -1507,9 +1522,9 @@ test "when phones and the keyboard race each other and the countdown, each gets 
 
 test "when a stop races the countdown, the last line says whether the valve was asked" {
   set_time_limit(120s)
-  with_guard(guard => {
+  with_guard(lifelike_times, guard => {
     Peers.valve_is_jammed = true
-    burst_pipe()
+    burst_pipe("cellar")
     expect says(guard, "WARNING")
     wait(29.5s + 100ms * each(0..10))
     ending = simulate(only: [], () => stop(guard))
@@ -1519,9 +1534,9 @@ test "when a stop races the countdown, the last line says whether the valve was 
 }
 
 test "a stop lets a request to the valve finish" {
-  with_guard(guard => {
+  with_guard(lifelike_times, guard => {
     set_peer("valve", :slow(1.5s))
-    burst_pipe()
+    burst_pipe("cellar")
     expect says(guard, "SHUTTING OFF", within: 33s)
     expect stop(guard) == (3, unconfirmed_stop)
     expect guard.stdout().contains("Asked the valve to close, and it accepted.")
@@ -1529,7 +1544,7 @@ test "a stop lets a request to the valve finish" {
 }
 
 test "a request that's accepted only after the stop doesn't change the last line" {
-  with_guard("--timeout 5s", guard => {
+  with_guard("{lifelike_times} --timeout 5s", guard => {
     set_peer("valve", :slow(4s))
     Peers.wet_floors.add("kitchen")
     expect says(guard, no_flow, within: 36s) and stop(guard) == (0, unheard_stop)

@@ -521,10 +521,11 @@ fn set_meter(guard: HostProcess, rate: F64, from: Duration) {
   Peers.tap_rate = rate
 }
 
-// Whether this is first said at about that time.
-fn says_at(guard: HostProcess, text: Str, elapsed: Duration) -> Bool {
+// Whether this is said for the `count`th time at about that time.
+fn says_at(guard: HostProcess, text: Str, elapsed: Duration, count: Int = 1) -> Bool {
   wait_until(guard, elapsed - 10ms)
-  not guard.stdout().contains(text) and says(guard, text, within: 250ms)
+  guard.stdout().count(text) == count - 1
+    and becomes_true(150ms, () => guard.stdout().count(text) == count)
 }
 
 const flow_warning = "WARNING: water ran for over 1s"
@@ -722,13 +723,6 @@ fn type_at(guard: HostProcess, command: Str, elapsed: Duration) {
   guard.type_text("{command}\n")
 }
 
-// Whether this is said once more at about that time, for the `count`th time.
-fn says_again_at(guard: HostProcess, text: Str, elapsed: Duration, count: Int) -> Bool {
-  wait_until(guard, elapsed - 10ms)
-  guard.stdout().count(text) == count - 1
-    and becomes_true(150ms, () => guard.stdout().count(text) == count)
-}
-
 test "a canceled floor whose sensor dies warns again after each cancel, until a shutoff" {
   Peers.wet_floors.add("kitchen")
   with_guard(recheck_times, floors: ["kitchen"], guard => {
@@ -737,9 +731,9 @@ test "a canceled floor whose sensor dies warns again after each cancel, until a 
     type_at(guard, "snooze 1h", 700ms)
     wait_until(guard, 1s)
     set_peer("kitchen", :status(503))
-    expect says_again_at(guard, warning, 2.5s, count: 2)
+    expect says_at(guard, warning, 2.5s, count: 2)
     type_at(guard, "cancel", 3s)
-    expect says_again_at(guard, warning, 5s, count: 3)
+    expect says_at(guard, warning, 5s, count: 3)
     expect says_at(guard, "SHUTTING OFF", 6s) and says(guard, "WATER OFF", within: 200ms)
     type_at(guard, "reset", 6.5s)
     wait_until(guard, 9s)
@@ -803,7 +797,7 @@ test "a meter that comes back before the valve has accepted gives NO FLOW again"
     lose_meter_after_no_flow(guard)
     wait_until(guard, 5.69s)
     set_peer("meter", :ok)
-    expect says_again_at(guard, no_flow, 5.75s, count: 2)
+    expect says_at(guard, no_flow, 5.75s, count: 2)
     wait_until(guard, 6.5s)
     expect stop(guard) == (0, unheard_stop)
   })

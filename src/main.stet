@@ -109,7 +109,7 @@ fn guard_and_tell(home: Home, signals: sockets.SignalQueue) -> u8 {
   exit_code
 }
 
-fn main() -> u8 {
+pub fn main() -> u8 {
   home = read_home() catch e { return cli.report(e) }
 
   // The pool is quiet because its log lines would block if nobody read them.

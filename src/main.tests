@@ -2,179 +2,31 @@
 import sim
 import system { FakeEnv }
 import tasks
-import time
 import server/scenarios {
-  FakeResponse, HostProcess, TestClient, anonymous, write, write_file, PeerRequest, Peers,
-  becomes_true, peer_address, run_command, set_peer, set_peer_deadline, start_command, wait,
+  HostProcess, Peers, anonymous, becomes_true, peer_address, run_command, set_peer,
+  set_peer_deadline, wait, write, write_file,
 }
 import ./commands
+import ./stories/helpers/house { House, burst_pipe, hold_meter_at }
+import ./stories/helpers/lines {
+  no_flow, no_such_warning, off_stop, quiet_stop, unconfirmed_stop, unheard_stop, warning_stop,
+  water_off,
+}
+import ./stories/helpers/owner {
+  alert_ids, alert_texts, caller, reply_to, says, says_at, send, stop, time_of, type_at, wait_until,
+  without_time,
+}
+import ./stories/helpers/setup {
+  flow_times, lifelike_times, listening, notifying, recheck_times, reminder_times, right_secret,
+  short_times, with_guard,
+}
 
 with scenarios
-
-// ## The house
-
-shared type House {
-  tap_is_on: Bool = false,
-  tap_rate: F64 = 8.0,
-  wet_floors: Set<Text> = Set(),
-  valve_is_jammed: Bool = false,  // It then says that it closed, and doesn't.
-  valve_is_closed: Bool = false,
-  close_requests: Int = 0,
-  meter_delay: Duration = 0s,  // It measures at once, and answers this much later.
-  meter_requests: Int = 0,
-  alert_status: Int = 200,
-  first_alert_statuses: List<Int> = [],  // These are used up before alert_status.
-  alert_delay: Duration = 0s,
-  alerts_tried: List<Int> = [],
-  alerts: List<(Int, Text)> = [],  // the id and the text of each that was accepted
-  hub_delay: Duration = 50ms,      // how long the hub takes over a request
-  hub_linger: Duration = 0s,       // how much of that comes after its answer
-  hub_busy_until: Moment = Moment.epoch(),
-  hub_served: Map<Text, List<Moment>> = Map(),  // when it took up each device's requests
-}
-
-House is Peers {
-  fn respond(edit self, request: PeerRequest) -> FakeResponse {
-    if request.peer == "hub" { @answer_as_hub(request) } else { @answer(request) }
-  }
-}
-
-// The hub serves each device under its name, and answers 503 while it's busy with another request.
-fn House.answer_as_hub(edit self, request: PeerRequest) -> FakeResponse {
-  if request.at < @hub_busy_until { return FakeResponse { status: 503 } }
-  @hub_busy_until = request.at + @hub_delay
-  [method, device] = request.route else panic("a path on the hub is a device's name")
-  @hub_served.get_or_insert(device, []).push(request.at)
-  answer = @answer(PeerRequest { ..request, peer: device, route: [method] })
-  FakeResponse { ..answer, delay_ms: (@hub_delay - @hub_linger).ms() }
-}
-
-fn House.answer(edit self, request: PeerRequest) -> FakeResponse {
-  match request.peer {
-    "meter" => {
-      rate = if @tap_is_on and not @valve_is_closed { @tap_rate } else { 0.0 }
-      expect request.header("cache-control") == "no-cache"  // A cached answer isn't fresh.
-      @meter_requests += 1
-      FakeResponse { body: "\{\"liters_per_minute\": {rate}}", delay_ms: @meter_delay.ms() }
-    }
-    "valve" => {
-      expect request.route == ["POST"] and request.text_at("state") == "closed"
-      @close_requests += 1
-      if not @valve_is_jammed { @valve_is_closed = true }
-      FakeResponse { body: `{"state": "closed"}` }
-    }
-    "alerts" => {
-      expect request.route == ["POST"] and request.header("content-type") == "application/json"
-      (id, text) = (request.int_at("id"), request.text_at("text"))
-      expect request.body == "\{\"id\":{id},\"text\":\"{text}\"}"
-      @alerts_tried.push(id)
-      status = if @first_alert_statuses.is_empty() {
-        @alert_status
-      } else {
-        @first_alert_statuses.remove(0)
-      }
-
-      if 200 <= status <= 299 { @alerts.push((id, text)) }
-      FakeResponse { status, delay_ms: @alert_delay.ms() }
-    }
-    else => FakeResponse { body: "\{\"wet\": {@wet_floors.has(request.peer)}}" }
-  }
-}
-
 with Peers = House {}
-
-const right_secret = "correct-horse-battery"
-
-// These leave --poll, --retry and --timeout at their defaults.
-const lifelike_times = "--max-flow 2m --warning 30s"
-
-// With these, a story takes seconds, and can be timed to a tenth of one.
-const short_times = "--poll 100ms --retry 1s --timeout 500ms"
-const flow_times = "{short_times} --warning 3s --max-flow 1s"
-const recheck_times = "{short_times} --warning 1s --recheck 2s"
-const reminder_times = "{short_times} --warning 2s --remind 3s"
-
-fn notifying() -> Text { "--notify {peer_address("alerts")}" }
-
-const listening = "--listen 127.0.0.1:8090 --secret-file secret"
-
-// Starts the program, and plays the story from its first line. This changes nothing in the house.
-fn with_guard(
-  options: Str,
-  floors: List<Text> = ["kitchen", "cellar"],
-  on_hub: Bool = false,
-  story: fn(HostProcess),
-) {
-  var devices = "--meter {address("meter", on_hub)} --valve {address("valve", on_hub)}"
-  for floor in floors { devices.add(" --floor {floor} {address(floor, on_hub)}") }
-  scenarios.run(main, autostart: false, () => {
-    write_file("secret", "{right_secret}\n")
-    guard = start_command("{devices} {options}")
-    expect says(guard, "Watching the meter and {floors.size.with_noun("floor sensor")}.")
-    story(guard)
-  })
-}
-
-fn address(name: Str, on_hub: Bool) -> Text {
-  if on_hub { "{peer_address("hub")}/{name}" } else { peer_address(name) }
-}
-
-fn says(guard: HostProcess, text: Str, within: Duration = 3s) -> Bool {
-  becomes_true(within, () => guard.stdout().contains(text))
-}
-
-// Waits until this long after the first line.
-fn wait_until(guard: HostProcess, elapsed: Duration) {
-  began = time_of(guard.stdout())
-  expect Clock.now() <= began + elapsed
-  wait(began + elapsed - Clock.now())
-}
-
-// Types a command, and returns the lines that follow at once, without their times.
-fn reply_to(guard: HostProcess, command: Str) -> List<Text> {
-  seen = guard.stdout().size
-  guard.type_text("{command}\n")
-  wait(10ms)
-  guard.stdout()[seen..].lines().map(without_time)
-}
-
-fn time_of(line: Str) -> Moment {
-  time.parse(line.cut(' ').0) else panic("a line begins with its time")
-}
 
 fn time_of_first(guard: HostProcess, text: Str) -> Moment {
   printed = guard.stdout()
   time_of(printed.lines().first_where(line => line.contains(text)) else panic("it has been said"))
-}
-
-fn without_time(line: Str) -> Text { line.cut(' ').1 else "" }
-
-// Stops the program, and returns its exit code and its last line, without the time.
-fn stop(guard: HostProcess) -> (Int?, Text) {
-  guard.signal(:term)
-  code = guard.wait_for_exit(5s)
-  expect guard.stderr() == ""
-  (code, without_time(guard.stdout().lines().last() else ""))
-}
-
-const quiet_stop = "Stopped. No shutoff is unconfirmed."
-const off_stop = "Stopped. No shutoff is unconfirmed: the water is off."
-
-const unconfirmed_stop =
-  "Stopped. A shutoff is STILL UNCONFIRMED: water may be running. Close the main by hand."
-
-const unheard_stop =
-  "Stopped. No shutoff is unconfirmed: the flow stopped, but the valve may still be open."
-
-const warning_stop =
-  "Stopped. No shutoff is unconfirmed, but a WARNING was running, and the water was left on."
-
-const no_flow =
-  "NO FLOW: a fresh reading shows none, but the valve may still be open. Still asking it to close."
-
-fn burst_pipe(floor: Str) {
-  Peers.tap_is_on = true
-  Peers.wet_floors.add(floor)
 }
 
 // ## Shutting off
@@ -509,23 +361,9 @@ test "the water is shut off even if nobody is reading the output" {
 
 // ## Trickles
 
-// Jams the valve, so that the meter reads `rate` until the story changes it.
-fn hold_meter_at(rate: F64) {
-  Peers.tap_is_on = true
-  Peers.tap_rate = rate
-  Peers.valve_is_jammed = true
-}
-
 fn set_meter(guard: HostProcess, rate: F64, from: Duration) {
   wait_until(guard, from)
   Peers.tap_rate = rate
-}
-
-// Whether this is said for the `count`th time at about that time.
-fn says_at(guard: HostProcess, text: Str, elapsed: Duration, count: Int = 1) -> Bool {
-  wait_until(guard, elapsed - 10ms)
-  guard.stdout().count(text) == count - 1
-    and becomes_true(150ms, () => guard.stdout().count(text) == count)
 }
 
 const flow_warning = "WARNING: water ran for over 1s"
@@ -718,11 +556,6 @@ test "water that was last seen running warns again after a cancel, though the me
   })
 }
 
-fn type_at(guard: HostProcess, command: Str, elapsed: Duration) {
-  wait_until(guard, elapsed)
-  guard.type_text("{command}\n")
-}
-
 test "a canceled floor whose sensor dies warns again after each cancel, until a shutoff" {
   Peers.wet_floors.add("kitchen")
   with_guard(recheck_times, floors: ["kitchen"], guard => {
@@ -910,18 +743,6 @@ test "a hub within the limit serves each sensor in its turn, and the valve whene
 fn served(device: Str) -> List<Moment> { Peers.hub_served.get(device) else [] }
 
 // ## Alerts
-
-// Returns the ids of the alerts that arrived, after checking that each is a line as it was printed.
-fn alert_ids(guard: HostProcess) -> List<Int> {
-  printed = guard.stdout().lines()
-  expect Peers.alerts.all(alert => printed.has(alert.1))
-  Peers.alerts.map(alert => alert.0)
-}
-
-fn alert_texts() -> List<Text> { Peers.alerts.map(alert => without_time(alert.1)) }
-
-const water_off =
-  "WATER OFF: a fresh reading shows no flow. Type `reset` before you open the valve."
 
 const getting_through = "Alerts are getting through again."
 
@@ -1128,8 +949,6 @@ test "alerts that wait at a stop get a last try, and nothing is said of it" {
   })
 }
 
-const no_such_warning = "There's no such warning to cancel."
-
 test "a typed cancel can name a warning by its alert's id, and a bare one ends them all" {
   Peers.wet_floors.add("cellar")
   burst_pipe("kitchen")
@@ -1154,17 +973,6 @@ test "without alerts there are no ids to cancel" {
 }
 
 // ## The phone
-
-fn caller(sent_secret: Str) -> TestClient {
-  anonymous().with_header("authorization", "Bearer {sent_secret}")
-}
-
-// Sends a command from the phone, and returns the status and the lines of the answer.
-fn send(command: Str) -> (Int, List<Text>) {
-  reply = caller(right_secret).post("/command", command, :text)
-  expect reply.header("content-type").starts_with("text/plain")
-  (reply.status(), reply.body.lines().map(line => copy line))
-}
 
 fn kitchen_warning(id: Int) -> Text {
   "WARNING: wet floor at kitchen. Shutting off in 2s unless you type `cancel`. "

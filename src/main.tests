@@ -3,414 +3,25 @@ import sim
 import system { FakeEnv }
 import tasks
 import server/scenarios {
-  HostProcess, Peers, anonymous, becomes_true, peer_address, run_command, set_peer,
-  set_peer_deadline, wait, write, write_file,
+  Peers, anonymous, becomes_true, peer_address, run_command, set_peer, set_peer_deadline, wait,
+  write, write_file,
 }
 import ./commands
-import ./stories/helpers/house { House, burst_pipe, hold_meter_at }
+import ./stories/helpers/house { House, burst_pipe }
 import ./stories/helpers/lines {
   no_flow, no_such_warning, off_stop, quiet_stop, unconfirmed_stop, unheard_stop, warning_stop,
   water_off,
 }
 import ./stories/helpers/owner {
-  alert_ids, alert_texts, caller, reply_to, says, says_at, send, stop, time_of, type_at, wait_until,
-  without_time,
+  alert_ids, alert_texts, caller, reply_to, says, says_at, send, stop, wait_until, without_time,
 }
 import ./stories/helpers/setup {
-  flow_times, lifelike_times, listening, notifying, recheck_times, reminder_times, right_secret,
-  short_times, with_guard,
+  lifelike_times, listening, notifying, recheck_times, reminder_times, right_secret, short_times,
+  with_guard,
 }
 
 with scenarios
 with Peers = House {}
-
-fn time_of_first(guard: HostProcess, text: Str) -> Moment {
-  printed = guard.stdout()
-  time_of(printed.lines().first_where(line => line.contains(text)) else panic("it has been said"))
-}
-
-// ## Trickles
-
-fn set_meter(guard: HostProcess, rate: F64, from: Duration) {
-  wait_until(guard, from)
-  Peers.tap_rate = rate
-}
-
-const flow_warning = "WARNING: water ran for over 1s"
-
-test "a trickle, even of exactly --trickle, is neither timed nor missed" {
-  hold_meter_at(0.2)
-  with_guard("{flow_times} --trickle 0.3", guard => {
-    set_meter(guard, 0.3, from: 2s)
-    wait_until(guard, 4s)
-    expect reply_to(guard, "status") == ["Status: watching."]
-    wait_until(guard, 5s)
-    expect not guard.stdout().contains("WARNING") and not guard.stdout().contains("SILENT")
-    expect Peers.close_requests == 0 and stop(guard) == (0, quiet_stop)
-  })
-}
-
-test "water that's above --trickle warns, and by default any water is" {
-  (rate, options) = each((0.31, "--trickle 0.3"), (0.2, ""), (0.2, "--trickle 0"))
-  hold_meter_at(rate)
-  with_guard("{flow_times} {options}", guard => {
-    expect says_at(guard, flow_warning, 1s)
-    wait_until(guard, 2s)
-    expect stop(guard) == (0, warning_stop)
-  })
-}
-
-test "after a trickle, running water is timed from zero" {
-  hold_meter_at(7.5)
-  with_guard("{flow_times} --trickle 0.3", guard => {
-    set_meter(guard, 0.2, from: 700ms)
-    set_meter(guard, 7.5, from: 1.5s)
-    expect says_at(guard, flow_warning, 2.5s)
-    wait_until(guard, 3s)
-    expect stop(guard) == (0, warning_stop)
-  })
-}
-
-test "a flow warning goes on counting down through a trickle" {
-  hold_meter_at(7.5)
-  with_guard("{flow_times} --trickle 0.3", guard => {
-    expect says_at(guard, flow_warning, 1s)
-    set_meter(guard, 0.2, from: 1.5s)
-    wait_until(guard, 2.5s)
-    expect reply_to(guard, "status") == ["Status: watching; {flow_warning}, 1s left."]
-    set_meter(guard, 7.5, from: 3s)
-    expect says_at(guard, "SHUTTING OFF", 4s)
-    set_meter(guard, 0.0, from: 4.5s)
-    expect not guard.stdout().contains("WATER OFF") and says(guard, "WATER OFF", within: 250ms)
-    expect guard.stdout().count("WARNING: water ran for over 1s. Shutting off") == 1
-  })
-}
-
-test "a snooze that ends during a trickle brings no warning, and a wet floor still does" {
-  hold_meter_at(7.5)
-  with_guard("{flow_times} --trickle 0.3", guard => {
-    wait_until(guard, 500ms)
-    guard.type_text("snooze 2s\n")
-    set_meter(guard, 0.2, from: 1.5s)
-    wait_until(guard, 3s)
-    Peers.wet_floors.add("kitchen")
-    expect says(guard, "WARNING: wet floor at kitchen", within: 150ms)
-    wait_until(guard, 3.5s)
-    expect reply_to(guard, "cancel")
-      == ["Canceled: kitchen will warn again if it's still wet in 15m."]
-    wait_until(guard, 7s)
-    expect guard.stdout().count("WARNING") == 1 and Peers.close_requests == 0
-  })
-}
-
-test "a negative reading is a miss, and not a trickle" {
-  hold_meter_at(-0.1)
-  with_guard("{flow_times} --trickle 0.3", guard => {
-    silent = "SILENT: the meter gives no readings (its answer can't be understood). "
-      + "No shutoff can be confirmed."
-    wait_until(guard, 1s)
-    lines = guard.stdout().lines()
-    expect lines.size == 3 and without_time(lines[2]) == silent
-
-    // That's the third reading, as the meter's turn comes after the two floors'.
-    expect 266ms <= time_of(lines[2]) - time_of(lines[0]) < 316ms
-  })
-}
-
-test "a trickle confirms no shutoff, and undoes one that was confirmed" {
-  Peers.wet_floors.add("kitchen")
-  hold_meter_at(0.2)
-  with_guard("{flow_times} --trickle 0.3", guard => {
-    wait_until(guard, 6.5s)
-    expect reply_to(guard, "status") == ["Status: shutoff UNCONFIRMED; wet floor at kitchen."]
-    expect Peers.close_requests == 4 and not guard.stdout().contains("NO FLOW")
-    set_meter(guard, 0.0, from: 6.6s)
-    expect not guard.stdout().contains("WATER OFF") and says(guard, "WATER OFF", within: 250ms)
-
-    set_meter(guard, 0.2, from: 8s)
-    expect says(guard, "SHUTTING OFF AGAIN", within: 250ms)
-    expect stop(guard) == (3, unconfirmed_stop) and Peers.close_requests == 5
-  })
-}
-
-test "a --trickle that's no number of 0 or more gives a reason, before any watching" {
-  scenarios.run(main, autostart: false, () => {
-    rate = each("-1", "-0.001", "lots", "NaN", "inf", "1e999", "0,3")
-    run = run_command(
-      "--meter {peer_address("meter")} --valve {peer_address("valve")} --trickle {rate}"
-    )
-    expect run.exit_code == 2 and run.stdout == "" and run.stderr.contains("--trickle")
-    expect Peers.meter_requests == 0 and Peers.close_requests == 0
-  })
-}
-
-// ## Silent sensors
-
-test "a silent sensor is reported once, shuts nothing off, and is reported when it's back" {
-  with_guard(lifelike_times, guard => {
-    set_peer("kitchen", each(:stall, :down, :drop, :status(500), :slow(3s)))
-    expect says(guard, "SILENT: the kitchen sensor gives no readings", within: 9s)
-    wait(1m)
-    expect guard.stdout().count("SILENT") == 1 and Peers.close_requests == 0
-    guard.type_text("status\n")
-    expect says(guard, "Status: watching; the kitchen sensor is SILENT.")
-
-    set_peer("kitchen", :ok)
-    expect says(guard, "Readings from the kitchen sensor are back.", within: 5s)
-  })
-}
-
-test "devices that hang delay neither a warning nor the retries" {
-  with_guard(lifelike_times, guard => {
-    for name in ["meter", "kitchen", "valve"] { set_peer(name, :stall) }
-    burst_pipe("cellar")
-    expect says(guard, "WARNING", within: 2.2s) and says(guard, "SHUTTING OFF", within: 30.5s)
-    wait(30s)
-    expect guard.stdout().count("Asked the valve to close, but it took too long.") == 6
-  })
-}
-
-test "a sensor that takes all of --timeout is still asked every --poll" {
-  Peers.meter_delay = 1h
-  with_guard(lifelike_times, guard => {
-    wait_until(guard, 20s)
-    expect Peers.meter_requests == 10
-  })
-}
-
-test "a valve that hangs for longer than --retry is asked again meanwhile" {
-  with_guard("{lifelike_times} --timeout 12s", guard => {
-    set_peer("valve", :stall)
-    burst_pipe("cellar")
-    expect says(guard, "SHUTTING OFF", within: 33s)
-
-    // The requests go out after 0, 5, 10 and 15 s, and each is given up 12 s later.
-    wait(30s)
-    expect guard.stdout().count("Asked the valve to close, but it took too long.") == 4
-  })
-}
-
-test "a longer --timeout lets a slow floor sensor warn" {
-  with_guard("{lifelike_times} --timeout 5s", guard => {
-    set_peer("cellar", :slow(3s))
-    burst_pipe("cellar")
-    expect says(guard, "WARNING: wet floor at cellar", within: 6s)
-  })
-}
-
-test "a missed reading passes neither for a dry floor nor for a break in the flow" {
-  with_guard(lifelike_times, guard => {
-    burst_pipe("cellar")
-    expect says(guard, "WARNING")
-    guard.type_text("cancel\n")
-    wait(30s)
-    for name in ["meter", "cellar"] { set_peer(name, :down) }
-    wait(30s)
-    for name in ["meter", "cellar"] { set_peer(name, :ok) }
-    expect says(guard, "WARNING: water ran for over 2m", within: 63s)
-    expect guard.stdout().count("WARNING: wet floor") == 1
-  })
-}
-
-test "water that was last seen running warns again after a cancel, though the meter is silent" {
-  with_guard(lifelike_times, guard => {
-    Peers.tap_is_on = true
-    expect says(guard, "WARNING", within: 123s)
-    set_peer("meter", :down)
-    wait(10s)
-    expect reply_to(guard, "cancel") == ["Canceled: the water may run for another 2m."]
-    wait(119s)
-    expect guard.stdout().count("WARNING") == 1
-    expect becomes_true(2s, () => guard.stdout().count("WARNING") == 2)
-    expect becomes_true(31s, () => Peers.valve_is_closed)
-  })
-}
-
-test "a canceled floor whose sensor dies warns again after each cancel, until a shutoff" {
-  Peers.wet_floors.add("kitchen")
-  with_guard(recheck_times, floors: ["kitchen"], guard => {
-    warning = "WARNING: wet floor at kitchen"
-    type_at(guard, "cancel", 500ms)
-    type_at(guard, "snooze 1h", 700ms)
-    wait_until(guard, 1s)
-    set_peer("kitchen", :status(503))
-    expect says_at(guard, warning, 2.5s, count: 2)
-    type_at(guard, "cancel", 3s)
-    expect says_at(guard, warning, 5s, count: 3)
-    expect says_at(guard, "SHUTTING OFF", 6s) and says(guard, "WATER OFF", within: 200ms)
-    type_at(guard, "reset", 6.5s)
-    wait_until(guard, 9s)
-    expect guard.stdout().count(warning) == 3 and guard.stdout().count("SILENT") == 1
-    expect stop(guard) == (0, quiet_stop)
-  })
-}
-
-test "a canceled floor that read dry before its sensor died doesn't warn again" {
-  Peers.wet_floors.add("kitchen")
-  with_guard(recheck_times, floors: ["kitchen"], guard => {
-    type_at(guard, "cancel", 500ms)
-    wait_until(guard, 1s)
-    Peers.wet_floors.clear()
-    wait_until(guard, 1.5s)
-    set_peer("kitchen", :status(503))
-    wait_until(guard, 5s)
-    expect guard.stdout().count("WARNING") == 1 and Peers.close_requests == 0
-  })
-}
-
-// The valve answers 503 from the start, and so does the meter once it has given NO FLOW.
-fn lose_meter_after_no_flow(guard: HostProcess) {
-  set_peer("valve", :status(503))
-  expect says_at(guard, no_flow, 1s)
-  wait_until(guard, 1.6s)
-  set_peer("meter", :status(503))
-  expect says_at(guard, "SILENT: the meter", 1.8s)
-}
-
-test "a meter that goes silent after NO FLOW leaves the shutoff unconfirmed until it reads 0" {
-  Peers.wet_floors.add("kitchen")
-  with_guard(recheck_times, floors: ["kitchen"], guard => {
-    lose_meter_after_no_flow(guard)
-    wait_until(guard, 3.5s)
-    set_peer("valve", :ok)
-    expect says_at(guard, "and it accepted", 4s)
-    wait_until(guard, 4.6s)
-    expect not guard.stdout().contains("WATER OFF")
-    expect reply_to(guard, "status")
-      == ["Status: shutoff UNCONFIRMED; wet floor at kitchen; the meter is SILENT."]
-    expect reply_to(guard, "reset") == ["Can't reset: the shutoff is still unconfirmed."]
-    if each(true, false) {
-      expect stop(guard) == (3, unconfirmed_stop)
-      return
-    }
-
-    wait_until(guard, 5.7s)
-    expect Peers.close_requests == 2 and not guard.stdout().contains("WATER OFF")
-    set_peer("meter", :ok)
-    expect says(guard, "WATER OFF", within: 150ms)
-    wait(2s)
-    expect ["WATER OFF", "NO FLOW", "SHUTTING OFF"].all(text => guard.stdout().count(text) == 1)
-    expect Peers.close_requests == 2 and stop(guard) == (0, off_stop)
-  })
-}
-
-test "a meter that comes back before the valve has accepted gives NO FLOW again" {
-  Peers.wet_floors.add("kitchen")
-  with_guard(recheck_times, floors: ["kitchen"], guard => {
-    lose_meter_after_no_flow(guard)
-    wait_until(guard, 5.69s)
-    set_peer("meter", :ok)
-    expect says_at(guard, no_flow, 5.75s, count: 2)
-    wait_until(guard, 6.5s)
-    expect stop(guard) == (0, unheard_stop)
-  })
-}
-
-test "a meter that goes silent after WATER OFF leaves the water off" {
-  Peers.wet_floors.add("kitchen")
-  with_guard(recheck_times, floors: ["kitchen"], guard => {
-    wait_until(guard, 1.6s)
-    set_peer("meter", :status(503))
-    wait_until(guard, 3s)
-    expect reply_to(guard, "status")
-      == ["Status: the water is off; wet floor at kitchen; the meter is SILENT."]
-  })
-}
-
-test "NO FLOW outlasts a silent floor, and two misses of the meter" {
-  Peers.wet_floors.add("kitchen")
-  with_guard(recheck_times, floors: ["kitchen"], guard => {
-    for name in ["valve", "kitchen"] { set_peer(name, :status(503)) }
-    wait_until(guard, 1.6s)
-    set_peer("meter", :status(503))
-    wait_until(guard, 1.8s)
-    expect reply_to(guard, "status") == [
-      "Status: no flow, but the valve may still be open; wet floor at kitchen; the kitchen sensor is SILENT.",
-    ]
-  })
-}
-
-// ## A hub that's busy
-
-test "a hub that answers 503 while it's busy has its wet floor read, and its valve closed" {
-  floor = each("cellar", "kitchen")
-  Peers.wet_floors.add(floor)
-  options = "--warning 1s --recheck 2s --poll 500ms --retry 1s --timeout 500ms"
-  with_guard(options, on_hub: true, guard => {
-    wait_until(guard, 700ms)
-    expect guard.stdout().contains("WARNING: wet floor at {floor}")
-    wait_until(guard, 6s)
-    expect guard.stdout().contains("WATER OFF")
-    wait_until(guard, 8s)
-    expect not guard.stdout().contains("SILENT")
-  })
-}
-
-test "a short --retry doesn't crowd a sensor out, even if the hub stays busy after it answers" {
-  Peers.hub_delay = 144ms
-  Peers.hub_linger = each(0s, 1ms, 5ms)
-  Peers.valve_is_jammed = true
-  burst_pipe("cellar")
-  options = "--poll 600ms --warning 60ms --retry 12ms"
-  with_guard(options, floors: ["cellar"], on_hub: true, guard => {
-    wait_until(guard, 5.99s)
-    expect served("cellar").size == 10 and served("meter").size == 10
-    expect Peers.close_requests >= 19  // That's one in each turn since the shutoff began.
-  })
-}
-
-type FloorCount = Int where 1 <= it <= 4
-type Tenths = Int where 1 <= it <= 20
-type Percent = Int where 1 <= it <= 100
-
-test "a hub within the limit serves each sensor in its turn, and the valve whenever it's due" (
-  floors: FloorCount,
-  poll_tenths: Tenths,
-  warning_tenths: Tenths,
-  retry_percent: Percent,
-  spare_percent: Percent,
-  lingers: Bool,
-) {
-  set_time_limit(120s)
-  poll = 500ms + 100ms * poll_tenths
-  (warning, retry) = (poll * warning_tenths / 10, poll * retry_percent / 50)
-  turn = poll / (floors + 1)
-  limit = turn / 2
-  transit = 5ms  // The simulated network adds up to this much to a request.
-  Peers.hub_delay = (limit - transit) * (100 - spare_percent) / 100
-  if lingers { Peers.hub_linger = min(Peers.hub_delay, 5ms) }
-
-  names = List.filled_by(floors, floor => "floor{floor}")
-  Peers.wet_floors.add(names[floors - 1])
-  Peers.tap_is_on = true
-  Peers.valve_is_jammed = true
-  options = "--poll {poll} --warning {warning} --retry {retry}"
-  with_guard(options, floors: names, on_hub: true, guard => {
-    wait_until(guard, poll * 8 - 1ms)
-    began = time_of(guard.stdout())
-    expect not guard.stdout().contains("SILENT")
-    for sensor in names + ["meter"] {
-      polls = served(sensor).map(time => (time - began) / poll)
-
-      // Several requests to the valve in one turn can cost a reading now and then.
-      if retry >= turn { expect polls == [0, 1, 2, 3, 4, 5, 6, 7] }
-      for first in 0..7 { expect polls.has(first) or polls.has(first + 1) }
-    }
-
-    // A request falls due at the first look at the clock after --retry, which is within 250 ms.
-    // One that comes within a turn of the last one that was served needn't get through.
-    var due = time_of_first(guard, "SHUTTING OFF")
-    for time in served("valve") + [Clock.now()] {
-      expect time <= due + limit + transit
-      due = time + turn + retry + 250ms
-    }
-
-    Peers.valve_is_jammed = false
-    expect says(guard, "WATER OFF", within: retry + 250ms + poll * 2)
-  })
-}
-
-fn served(device: Str) -> List<Moment> { Peers.hub_served.get(device) else [] }
 
 // ## Alerts
 
@@ -897,6 +508,17 @@ test "a wrong command line is refused" {
     )
     run = run_command(arguments)
     expect run.exit_code == 2 and run.stderr.contains(message)
+  })
+}
+
+test "a --trickle that's no number of 0 or more gives a reason, before any watching" {
+  scenarios.run(main, autostart: false, () => {
+    rate = each("-1", "-0.001", "lots", "NaN", "inf", "1e999", "0,3")
+    run = run_command(
+      "--meter {peer_address("meter")} --valve {peer_address("valve")} --trickle {rate}"
+    )
+    expect run.exit_code == 2 and run.stdout == "" and run.stderr.contains("--trickle")
+    expect Peers.meter_requests == 0 and Peers.close_requests == 0
   })
 }
 

@@ -1,9 +1,9 @@
 // Stories of a shutoff, from its warning until the water is off.
 import server/scenarios { Peers, becomes_true, set_peer, wait }
-import ./helpers/house { House, burst_pipe }
-import ./helpers/lines { no_flow, off_stop, quiet_stop, unconfirmed_stop, unheard_stop }
-import ./helpers/owner { reply_to, says, stop }
-import ./helpers/setup { lifelike_times, short_times, with_guard }
+import ./helpers/house { House, burst_pipe, hold_meter_at }
+import ./helpers/lines { no_flow, off_stop, quiet_stop, unconfirmed_stop, unheard_stop, water_off }
+import ./helpers/owner { reply_to, says, says_at, stop, wait_until, without_time }
+import ./helpers/setup { lifelike_times, short_times, shortest_times, with_guard }
 
 with scenarios
 with Peers = House {}
@@ -19,6 +19,20 @@ test "a burst pipe gets a warning, and then the water is shut off" {
     expect Peers.close_requests == 0
     expect says(guard, "WATER OFF", within: 4s)
     wait(1m)
+    expect Peers.close_requests == 1 and stop(guard) == (0, off_stop)
+  })
+}
+
+test "a house with no floor sensors is guarded by its meter" {
+  hold_meter_at(7.5)
+  with_guard(shortest_times, floors: [], guard => {
+    expect without_time(guard.stdout().lines()[0]) == "Watching the meter and 0 floor sensors."
+    expect says_at(guard, "WARNING: water ran for over 1s", 1s)
+    expect says_at(guard, "SHUTTING OFF", 2.1s)
+    wait_until(guard, 2.6s)
+    Peers.tap_is_on = false
+    expect not guard.stdout().contains("WATER OFF") and says(guard, water_off, within: 150ms)
+    wait_until(guard, 3s)
     expect Peers.close_requests == 1 and stop(guard) == (0, off_stop)
   })
 }

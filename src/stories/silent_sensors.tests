@@ -1,9 +1,9 @@
 // Stories of devices that are slow, or give no answer.
 import server/scenarios { HostProcess, Peers, becomes_true, set_peer, wait }
-import ./helpers/house { House, burst_pipe }
+import ./helpers/house { House, burst_pipe, hold_meter_at }
 import ./helpers/lines { no_flow, off_stop, quiet_stop, unconfirmed_stop, unheard_stop }
 import ./helpers/owner { reply_to, says, says_at, stop, type_at, wait_until }
-import ./helpers/setup { lifelike_times, recheck_times, with_guard }
+import ./helpers/setup { lifelike_times, recheck_times, short_times, with_guard }
 
 with scenarios
 with Peers = House {}
@@ -11,7 +11,7 @@ with Peers = House {}
 // The valve answers 503 from the start, and so does the meter once it has given NO FLOW.
 fn lose_meter_after_no_flow(guard: HostProcess) {
   set_peer("valve", :status(503))
-  expect says_at(guard, no_flow, 1s)
+  expect says_at(guard, no_flow, 1.15s)
   wait_until(guard, 1.6s)
   set_peer("meter", :status(503))
   expect says_at(guard, "SILENT: the meter", 1.8s)
@@ -58,6 +58,26 @@ test "a valve that hangs for longer than --retry is asked again meanwhile" {
     // The requests go out after 0, 5, 10 and 15 s, and each is given up 12 s later.
     wait(30s)
     expect guard.stdout().count("Asked the valve to close, but it took too long.") == 4
+  })
+}
+
+test "a valve that closes, but answers later than --timeout, never gives WATER OFF" {
+  Peers.wet_floors.add("kitchen")
+  Peers.valve_delay = 700ms
+  hold_meter_at(7.5)
+  with_guard("{short_times} --warning 1s --max-flow 1m", floors: ["kitchen"], guard => {
+    too_slow = "Asked the valve to close, but it took too long."
+    expect says_at(guard, too_slow, 1.5s)
+    wait_until(guard, 1.7s)
+    Peers.tap_is_on = false
+    expect says_at(guard, no_flow, 1.75s)
+    for (elapsed, count) in [(2.55s, 2), (3.6s, 3), (4.65s, 4)] {
+      expect says_at(guard, too_slow, elapsed, count)
+    }
+
+    wait_until(guard, 4.8s)
+    expect stop(guard) == (0, unheard_stop)
+    expect guard.stdout().count("NO FLOW") == 1 and not guard.stdout().contains("WATER OFF")
   })
 }
 

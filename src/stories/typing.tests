@@ -1,10 +1,10 @@
 // Stories of what the owner types.
 import server/scenarios { Peers, becomes_true, wait }
 import /src/commands
-import ./helpers/house { House, burst_pipe }
+import ./helpers/house { House, burst_pipe, hold_meter_at }
 import ./helpers/lines { quiet_stop }
-import ./helpers/owner { reply_to, says, stop }
-import ./helpers/setup { lifelike_times, with_guard }
+import ./helpers/owner { reply_to, says, says_at, stop, type_at, wait_until }
+import ./helpers/setup { lifelike_times, short_times, shortest_times, with_guard }
 
 with scenarios
 with Peers = House {}
@@ -17,6 +17,21 @@ test "a canceled warning leaves the water on" {
     expect says(guard, "Canceled: kitchen will warn again if it's still wet in 15m.")
     wait(2m)
     expect Peers.close_requests == 0 and stop(guard) == (0, quiet_stop)
+  })
+}
+
+test "a cancel answers for the flow first, and then for the floors in the command line's order" {
+  Peers.wet_floors.add("cellar")
+  hold_meter_at(7.5)
+  with_guard("{short_times} --warning 5s --max-flow 1s", guard => {
+    wait_until(guard, 500ms)
+    Peers.wet_floors.add("kitchen")
+    wait_until(guard, 1.5s)
+    expect reply_to(guard, "cancel") == [
+      "Canceled: the water may run for another 1s.",
+      "Canceled: kitchen will warn again if it's still wet in 15m.",
+      "Canceled: cellar will warn again if it's still wet in 15m.",
+    ]
   })
 }
 
@@ -85,6 +100,34 @@ test "a wet floor shuts off the water during a snooze, and a reset starts the wa
   })
 }
 
+test "a new snooze replaces a longer one" {
+  hold_meter_at(7.5)
+  with_guard(shortest_times, floors: ["kitchen"], guard => {
+    type_at(guard, "snooze 1h", 300ms)
+    type_at(guard, "snooze 2s", 500ms)
+    expect says_at(guard, "WARNING: water ran for over 1s", 2.5s)
+    expect guard.stdout().count("WARNING") == 1
+  })
+}
+
+test "a snooze outlasts a shutoff and its reset, unless a resume ends it meanwhile" {
+  Peers.wet_floors.add("kitchen")
+  hold_meter_at(0.0)
+  with_guard(shortest_times, floors: ["kitchen"], guard => {
+    type_at(guard, "snooze 4s", 300ms)
+    expect says_at(guard, "WATER OFF", 1.05s)
+    wait_until(guard, 1.5s)
+    Peers.wet_floors.clear()
+    wait_until(guard, 1.7s)
+    resumes = each(false, true)
+    if resumes { expect reply_to(guard, "resume") == ["The snooze is ended."] }
+    type_at(guard, "reset", 2s)
+    wait_until(guard, 2.2s)
+    Peers.tap_rate = 7.5
+    expect says_at(guard, "WARNING: water ran for over 1s", if resumes { 3.25s } else { 4.3s })
+  })
+}
+
 test "neither a slip nor the end of input stops a shutoff" {
   with_guard(lifelike_times, guard => {
     burst_pipe("cellar")
@@ -93,6 +136,19 @@ test "neither a slip nor the end of input stops a shutoff" {
     guard.close_input()
     expect says(guard, "Input has ended.") and guard.stdout().count("You can type `cancel`") == 3
     expect says(guard, "WATER OFF", within: 34s)
+  })
+}
+
+test "a line can have 4,096 bytes, counting its line end, and no more" {
+  Peers.wet_floors.add("kitchen")
+  with_guard(shortest_times, floors: ["kitchen"], guard => {
+    wait_until(guard, 300ms)
+    expect reply_to(guard, "cancel".pad_end(4096)) == [commands.help]
+    wait_until(guard, 600ms)
+    expect reply_to(guard, "cancel".pad_end(4095))
+      == ["Canceled: kitchen will warn again if it's still wet in 15m."]
+    wait_until(guard, 2s)
+    expect Peers.close_requests == 0
   })
 }
 

@@ -8,6 +8,7 @@ pub shared data House {
   wet_floors: Set<Text> = Set(),
   valve_is_jammed: Bool = false,  // It then says that it closed, and doesn't.
   valve_is_closed: Bool = false,
+  valve_delay: Duration = 0s,  // It acts at once, and answers this much later.
   close_requests: Int = 0,
   meter_delay: Duration = 0s,  // It measures at once, and answers this much later.
   meter_requests: Int = 0,
@@ -50,7 +51,7 @@ fn House.answer(edit self, request: PeerRequest) -> FakeResponse {
       expect request.route == ["POST"] and request.text_at("state") == "closed"
       @close_requests += 1
       if not @valve_is_jammed { @valve_is_closed = true }
-      FakeResponse { body: `{"state": "closed"}` }
+      FakeResponse { body: `{"state": "closed"}`, delay_ms: @valve_delay.ms() }
     }
     "alerts" => {
       expect request.route == ["POST"] and request.header("content-type") == "application/json"

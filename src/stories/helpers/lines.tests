@@ -7,6 +7,7 @@ pub const no_flow =
 pub const water_off =
   "WATER OFF: a fresh reading shows no flow. Type `reset` before you open the valve."
 
+pub const too_late = "Too late: the shutoff has begun. Once the water is off, you can type `reset`."
 pub const no_such_warning = "There's no such warning to cancel."
 
 pub const quiet_stop = "Stopped. No shutoff is unconfirmed."

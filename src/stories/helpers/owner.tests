@@ -2,7 +2,6 @@
 import time
 import server/scenarios { HostProcess, Peers, TestClient, anonymous, becomes_true, wait }
 import ./house { House }
-import ./setup { right_secret }
 
 with scenarios
 with Peers = House {}
@@ -10,14 +9,22 @@ with Peers = House {}
 // ## Reading the screen
 
 pub fn says(guard: HostProcess, text: Str, within: Duration = 3s) -> Bool {
-  becomes_true(within, () => guard.stdout().contains(text))
+  happens_within(within, () => guard.stdout().contains(text))
 }
 
 // Whether this is said for the `count`th time at about that time.
 pub fn says_at(guard: HostProcess, text: Str, elapsed: Duration, count: Int = 1) -> Bool {
   wait_until(guard, elapsed - 10ms)
   guard.stdout().count(text) == count - 1
-    and becomes_true(150ms, () => guard.stdout().count(text) == count)
+    and happens_within(150ms, () => guard.stdout().count(text) == count)
+}
+
+// becomes_true only looks every 400 ms, which would stretch a shorter wait to that.
+fn happens_within(limit: Duration, has_happened: fn() -> Bool) -> Bool {
+  if limit >= 400ms { return becomes_true(limit, has_happened) }
+  deadline = Clock.now() + limit
+  while not has_happened() and Clock.now() < deadline { wait(10ms) }
+  has_happened()
 }
 
 // Waits until this long after the first line.
@@ -57,6 +64,8 @@ pub fn stop(guard: HostProcess) -> (Int?, Text) {
 }
 
 // ## Using the phone
+
+pub const right_secret = "correct-horse-battery"
 
 // Returns the ids of the alerts that arrived, after checking that each is a line as it was printed.
 pub fn alert_ids(guard: HostProcess) -> List<Int> {

@@ -1,13 +1,14 @@
 // How a story starts the real main against the fake house, on a simulated network and clock.
 import server/scenarios { HostProcess, peer_address, start_command, write_file }
 import /src/main
-import ./owner { says }
+import ./owner { right_secret, says }
 
 // These leave --poll, --retry and --timeout at their defaults.
 pub const lifelike_times = "--max-flow 2m --warning 30s"
 
 // With these, a story takes seconds, and can be timed to a tenth of one.
 pub const short_times = "--poll 100ms --retry 1s --timeout 500ms"
+pub const shortest_times = "{short_times} --warning 1s --max-flow 1s"
 pub const flow_times = "{short_times} --warning 3s --max-flow 1s"
 pub const recheck_times = "{short_times} --warning 1s --recheck 2s"
 pub const reminder_times = "{short_times} --warning 2s --remind 3s"
@@ -15,7 +16,6 @@ pub const reminder_times = "{short_times} --warning 2s --remind 3s"
 pub fn notifying() -> Text { "--notify {peer_address("alerts")}" }
 
 pub const listening = "--listen 127.0.0.1:8090 --secret-file secret"
-pub const right_secret = "correct-horse-battery"
 
 // Starts the program, and plays the story from its first line. This changes nothing in the house.
 pub fn with_guard(
@@ -29,7 +29,8 @@ pub fn with_guard(
   scenarios.run(main.main, autostart: false, () => {
     write_file("secret", "{right_secret}\n")
     guard = start_command("{devices} {options}")
-    expect says(guard, "Watching the meter and {floors.size.with_noun("floor sensor")}.")
+    first_line = "Watching the meter and {floors.size.with_noun("floor sensor")}."
+    expect says(guard, first_line, within: 250ms)
     story(guard)
   })
 }

@@ -26,7 +26,7 @@ class Device(http.server.BaseHTTPRequestHandler):
         body = self.rfile.read(int(self.headers["content-length"]))
         assert (self.path, json.loads(body)) == ("/valve", {"state": "closed"})
         house.requests += 1
-        house.is_closed = house.requests >= house.requests_needed
+        house.is_closed = house.requests >= house.requests_needed and not house.is_jammed
         self.answer({"state": "closed"})
 
     def answer(self, value):
@@ -42,15 +42,16 @@ class Device(http.server.BaseHTTPRequestHandler):
 
 
 class House(http.server.ThreadingHTTPServer):
-    """Its water runs until the valve has been asked `requests_needed` times."""
+    """Its water runs until the valve has been asked `requests_needed` times, and isn't jammed."""
     request_queue_size = 512
     device = Device
     options = "--warning 1s --poll 500ms --timeout 1s --retry 300ms"
     wet_floors = ["wet"]
 
-    def __init__(self, requests_needed):
+    def __init__(self, requests_needed=1, is_jammed=False):
         super().__init__(("127.0.0.1", 0), self.device)
-        self.requests_needed, self.requests, self.is_closed = requests_needed, 0, False
+        self.requests_needed, self.is_jammed = requests_needed, is_jammed
+        self.requests, self.is_closed = 0, False
         threading.Thread(target=self.serve_forever, daemon=True).start()
 
     def handle_error(self, *_):
@@ -72,7 +73,7 @@ class TwoFloors(House):
     wet_floors = ["kitchen"]
 
     def __init__(self):
-        super().__init__(requests_needed=10**9)
+        super().__init__(is_jammed=True)
 
     def start_guard(self, **how):
         return super().start_guard(["kitchen", "cellar"], **how)

@@ -1,16 +1,14 @@
 #!/usr/bin/env python3
 """Presses stray keys at a real terminal, while the built program, $PROGRAM, guards a house."""
-import fcntl
 import os
 import pty
-import signal
 import subprocess
 import tempfile
-import termios
 import threading
 import time
 
 from house import Device, TwoFloors, play_each, read_until, stop, wait_for
+from terminals import Shell
 
 CTRL_C, CTRL_D, CTRL_Z = b"\x03", b"\x04", b"\x1a"
 IGNORED = {
@@ -19,16 +17,12 @@ IGNORED = {
 }
 
 
-class Owner:
-    """Sits at a terminal that has a guard in its foreground. This process plays the shell."""
+class Owner(Shell):
+    """Sits at a terminal that has a guard in its foreground."""
 
     def __init__(self, house):
-        self.keys, self.terminal = pty.openpty()
-        os.setsid()
-        fcntl.ioctl(self.terminal, termios.TIOCSCTTY)
-        self.guard = house.start_guard(stdin=self.terminal, preexec_fn=os.setpgrp)
-        os.tcsetpgrp(self.terminal, self.guard.pid)
-        signal.signal(signal.SIGHUP, signal.SIG_IGN)  # The terminal closes before this ends.
+        super().__init__(house)
+        self.gives_the_guard_the_terminal()
         self.lines = []
         threading.Thread(target=self.read_lines, daemon=True).start()
         self.sees("Watching")
@@ -49,9 +43,6 @@ class Owner:
             assert not change or change.si_code != os.CLD_STOPPED, "the terminal froze it"
             time.sleep(0.01)
         assert self.count(text) == times, self.lines
-
-    def types(self, keys):
-        os.write(self.keys, keys)
 
     def waits_until(self, seconds):
         time.sleep(max(0, self.began + seconds - time.monotonic()))
@@ -116,7 +107,7 @@ def stray_keys_in_every_state():
     owner.sees("SHUTTING OFF: wet floor at cellar")
     house.wet_floors = []
     fumbles(b"reset", "Can't reset")
-    house.requests_needed = 0
+    house.is_jammed = False
     owner.sees("WATER OFF")
     fumbles(b"reset", "Reset: watching for leaks again.")
     fumbles(b"status", "Status: watching")

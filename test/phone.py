@@ -4,16 +4,15 @@ import contextlib
 import http.client
 import json
 import os
-import pty
 import resource
 import signal
 import socket
 import subprocess
-import termios
 import threading
 import time
 
 from house import Device, House, TwoFloors, play_each, read_until, stop, wait_for
+from terminals import paused_terminal
 
 SECRET = "correct-horse-battery"
 PORT = int(os.environ["PORT"])
@@ -100,8 +99,7 @@ def idle_callers_take_neither_the_valves_sockets_nor_the_phones():
 
 def floods_of_calls_hold_up_nothing_even_at_a_paused_terminal():
     house = PhoneHouse()
-    _, terminal = pty.openpty()
-    termios.tcflow(terminal, termios.TCOOFF)
+    terminal = paused_terminal()
     guard = house.start_guard(stdin=terminal, stdout=terminal, stderr=terminal)
     wait_for(lambda: house.alerts)
 

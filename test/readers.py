@@ -21,7 +21,7 @@ def socket_pair():
 def check(connect, taken, hangs_up, has_errors_too, is_unconfirmed):
     """The output fills. Its reader takes `taken` bytes, and then pauses or hangs up."""
     reader, writer = connect()
-    house = House(requests_needed=10**9)
+    house = House(is_jammed=True)
     with tempfile.TemporaryFile() as commands:
         commands.write(b"status\n" * 3000)
         commands.seek(0)

@@ -1,17 +1,16 @@
 #!/usr/bin/env python3
 """Runs the built program, $PROGRAM, with real sockets, pipes, terminals and signals."""
 import datetime
-import fcntl
 import http.server
 import os
 import pty
 import signal
 import subprocess
-import termios
 import threading
 import time
 
 from house import Device, House, play_each, read_until, stop, wait_for
+from terminals import Shell, paused_terminal
 
 
 class SmallHub(House):
@@ -56,17 +55,11 @@ class HungHouse(House):
             return super().do_GET() if self.path == "/wet" else time.sleep(5)
 
 
-class Job:
-    """A guard in a terminal's background, as after `&`. This process plays the shell."""
+class Job(Shell):
+    """A guard in a terminal's background, as after `&`."""
 
     def __init__(self):
-        self.keys, self.terminal = pty.openpty()
-        os.setsid()
-        fcntl.ioctl(self.terminal, termios.TIOCSCTTY)
-        self.house = House(requests_needed=10**9)
-        self.guard = self.house.start_guard(["wet"], stdin=self.terminal, preexec_fn=os.setpgrp)
-        signal.signal(signal.SIGHUP, signal.SIG_IGN)  # The terminal closes before this ends.
-        signal.signal(signal.SIGTTOU, signal.SIG_IGN)  # A shell may take the terminal back.
+        super().__init__(House(is_jammed=True), floors=["wet"])
         read_until(self.guard, "In the background. Still watching, but type `fg`")
         read_until(self.guard, "SHUTTING OFF")
 
@@ -80,25 +73,21 @@ class Job:
             time.sleep(0.05)
 
     def leaves_the_shells_input_alone(self):
-        os.write(self.keys, b"ls\n")
+        self.types(b"ls\n")
         self.guard.send_signal(signal.SIGCONT)  # After a `bg`, the next line may be there already.
         self.keeps_trying()
         assert os.read(self.terminal, 100) == b"ls\n"
 
     def obeys_after_fg(self):
-        os.tcsetpgrp(self.terminal, self.guard.pid)
-        os.write(self.keys, b"status\n")
+        self.gives_the_guard_the_terminal()
+        self.types(b"status\n")
         read_until(self.guard, "Status: shutoff UNCONFIRMED")
         self.keeps_trying()
-
-    def loses_the_terminal(self):
-        """As when the script that started it ends."""
-        os.tcsetpgrp(self.terminal, os.getpgrp())
 
     def gets_sigstop(self):
         self.guard.send_signal(signal.SIGSTOP)
         wait_for(self.is_frozen)
-        os.tcsetpgrp(self.terminal, os.getpgrp())
+        self.takes_the_terminal_back()
 
 
 def time_of(line):
@@ -117,7 +106,7 @@ def a_large_house_with_a_sticky_valve():
 
 def a_hub_that_serves_one_connection_at_a_time():
     for floors in [["wet"], ["dry", "wet", "dry2"]]:
-        hub = SmallHub(requests_needed=1)
+        hub = SmallHub()
         guard = hub.start_guard(floors)
         for line in guard.stdout:
             assert "SILENT" not in line and "too long" not in line, line
@@ -137,14 +126,14 @@ def a_hub_that_turns_callers_away_while_it_is_busy():
 
 
 def sensors_that_hang_delay_no_other_at_their_address():
-    guard = HungHouse(requests_needed=1).start_guard(["kitchen", "wet"])
+    guard = HungHouse().start_guard(["kitchen", "wet"])
     began = time_of(next(guard.stdout))
     warned = time_of(next(line for line in guard.stdout if "WARNING" in line))
     assert (warned - began).total_seconds() < 0.7
 
 
 def a_stop_with_a_jammed_valve():
-    guard = House(requests_needed=10**9).start_guard(["wet"], stdin=subprocess.PIPE)
+    guard = House(is_jammed=True).start_guard(["wet"], stdin=subprocess.PIPE)
     read_until(guard, "SHUTTING OFF")
     print("cancel", file=guard.stdin, flush=True)
     read_until(guard, "Too late")
@@ -154,7 +143,7 @@ def a_stop_with_a_jammed_valve():
 
 def a_flood_of_input_and_output_that_nobody_reads():
     for line in ["status", "nonsense"]:
-        house = House(requests_needed=10**9)
+        house = House(is_jammed=True)
         with subprocess.Popen(["yes", line], stdout=subprocess.PIPE) as flood:
             guard = house.start_guard(["wet"], stdin=flood.stdout)
             wait_for(lambda: house.requests >= 3)
@@ -162,9 +151,8 @@ def a_flood_of_input_and_output_that_nobody_reads():
 
 
 def a_paused_terminal():
-    house = House(requests_needed=10**9)
-    _, terminal = pty.openpty()
-    termios.tcflow(terminal, termios.TCOOFF)
+    house = House(is_jammed=True)
+    terminal = paused_terminal()
     guard = house.start_guard(["wet"], stdin=terminal, stdout=terminal)
     wait_for(lambda: house.requests >= 3)
     assert stop(guard) == 3
@@ -173,7 +161,7 @@ def a_paused_terminal():
 def a_job_in_the_background():
     job = Job()
     job.leaves_the_shells_input_alone()
-    for goes_to_the_background in [job.gets_sigstop, job.loses_the_terminal]:
+    for goes_to_the_background in [job.gets_sigstop, job.takes_the_terminal_back]:
         job.obeys_after_fg()
         goes_to_the_background()
         job.leaves_the_shells_input_alone()
@@ -182,7 +170,7 @@ def a_job_in_the_background():
 
 
 def a_closed_pipe():
-    house = House(requests_needed=10**9)
+    house = House(is_jammed=True)
     guard = house.start_guard(["wet"])
     guard.stdout.close()
     wait_for(lambda: house.requests >= 3)
@@ -193,7 +181,7 @@ def ctrl_c_ends_the_tee_that_it_prints_to():
     # Usually tee is still there to be sent the last line, and then ends without reading it.
     for tee_ends_first in [True, False]:
         screen, terminal = pty.openpty()
-        guard = House(requests_needed=10**9).start_guard(["wet"], stderr=terminal)
+        guard = House(is_jammed=True).start_guard(["wet"], stderr=terminal)
         read_until(guard, "SHUTTING OFF")
         if tee_ends_first:
             guard.stdout.close()
@@ -215,16 +203,15 @@ def broken_outputs():
 
 def every_line_gets_out_however_the_output_breaks():
     for output in broken_outputs():
-        guard = House(requests_needed=1).start_guard(["wet"], stdout=output, stderr=subprocess.PIPE)
+        guard = House().start_guard(["wet"], stdout=output, stderr=subprocess.PIPE)
         for text in ["Watching", "WARNING", "SHUTTING OFF", "WATER OFF"]:
             assert any(text in line for line in guard.stderr), text
         assert stop(guard) == 0 and "the water is off" in guard.stderr.read()
 
 
 def broken_output_and_a_paused_terminal():
-    house = House(requests_needed=10**9)
-    _, terminal = pty.openpty()
-    termios.tcflow(terminal, termios.TCOOFF)
+    house = House(is_jammed=True)
+    terminal = paused_terminal()
     guard = house.start_guard(["wet"], stdout=next(broken_outputs()), stderr=terminal)
     wait_for(lambda: house.requests >= 3)
     assert stop(guard) == 3

@@ -48,7 +48,7 @@ pub type Notice =
   | water_off
   | flowing_again
   | was_reset
-  | was_reset_unheard
+  | was_reset_at_no_flow
   | nothing_to_reset
   | not_off_yet
 
@@ -56,7 +56,7 @@ pub type Notice =
 pub table Notice.is_answer(self) -> Bool {
   :canceled(_) or :nothing_to_cancel or :no_such_warning or :too_late           => true
   :snoozed(_) or :warning_postponed or :snooze_ended or :not_snoozed            => true
-  :was_reset or :was_reset_unheard or :nothing_to_reset or :not_off_yet         => true
+  :was_reset or :was_reset_at_no_flow or :nothing_to_reset or :not_off_yet      => true
   :warning(_) or :shutting_off(_) or :still_trying(_) or :wet_during_shutoff(_) => false
   :no_flow or :water_off or :flowing_again                                      => false
 }
@@ -80,7 +80,7 @@ pub type Controller {
 
   // A silent meter's last reading never vouches for a valve that may be open.
   claim if @meter_is_silent and @shutoff is some(current) {
-    current.was_heard or not current.is_confirmed
+    current.was_accepted or not current.is_confirmed
   }
 
 pub fn Controller.new(policy: Policy, floor_count: Size) -> Controller {
@@ -156,8 +156,8 @@ pub fn Controller.step(edit self, event: Event, now: MonotonicTime) -> Outcome {
   // Only a fresh reading confirms a shutoff.
   claim promises.confirming_needs_fresh_reading(old self, self, event, now, result)
 
-  // Nobody is told that the water is off while the valve has refused every request.
-  claim if result.notices.has(:water_off) { @shutoff is some(current) and current.was_heard }
+  // Nobody is told that the water is off before the valve has accepted a request.
+  claim if result.notices.has(:water_off) { @shutoff is some(current) and current.was_accepted }
 
   // Nobody is told that the flow has stopped while the meter is silent.
   claim @meter_is_silent == promises.is_meter_silent(old @meter_is_silent, event)
@@ -167,7 +167,7 @@ pub fn Controller.step(edit self, event: Event, now: MonotonicTime) -> Outcome {
 
   // The requests go on until the shutoff is confirmed and the valve has accepted one.
   claim promises.keeps_trying(old self, self, event, now, result)
-  claim promises.heard_needs_acceptance(old self, self, event)
+  claim promises.acceptance_is_of_this_shutoff(old self, self, event)
 
   // Reminders are counted from when the shutoff began, or began again, and none is repeated.
   claim promises.reminders_are_counted(old self, self, event, now)
@@ -381,7 +381,7 @@ fn Controller.follow_shutoff(
     :reset if earlier is :unconfirmed => notices.push(:not_off_yet)
     :reset => {
       @shutoff = none
-      return notices.push(if earlier is :water_off { :was_reset } else { :was_reset_unheard })
+      return notices.push(if earlier is :water_off { :was_reset } else { :was_reset_at_no_flow })
     }
     :tick | :floor_read(_, _) => {}
   }

@@ -332,7 +332,7 @@ test "only a confirmed shutoff can be reset, and then the floors are watched aga
   expect controller.step(:reset, at(61s)) == says([:not_off_yet])
   _ = controller.meter(0.0, 62s)
   expect controller.step(:reset, at(63s))
-    == says([if is_accepted { :was_reset } else { :was_reset_unheard }])
+    == says([if is_accepted { :was_reset } else { :was_reset_at_no_flow }])
   expect controller.step(:reset, at(64s)) == says([:nothing_to_reset])
   expect controller.step(kitchen_wet, at(65s)) == says([:warning(kitchen)])
 }
@@ -348,7 +348,7 @@ test "a reminder comes at each multiple, even with no flow, until the water is o
   expect controller.step(:tick, at(7m)) == closes([:still_trying(6m)])
 
   (event, notice): (Event, Notice) =
-    each((:valve_accepted(at(7m)), :water_off), (:reset, :was_reset_unheard))
+    each((:valve_accepted(at(7m)), :water_off), (:reset, :was_reset_at_no_flow))
   expect controller.step(event, at(9m)) == says([notice])
   expect controller.step(:tick, at(1h)) == says([])
 }

@@ -4,7 +4,7 @@ import ./promises
 
 pub table Ending | exit_code: u8 | last_line: Str {
   unconfirmed    | 3             | "Stopped. A shutoff is STILL UNCONFIRMED: water may be running. Close the main by hand."
-  valve_unheard  | 0             | "Stopped. No shutoff is unconfirmed: the flow stopped, but the valve may still be open."
+  no_flow        | 0             | "Stopped. No shutoff is unconfirmed: the flow stopped, but the valve may still be open."
   water_off      | 0             | "Stopped. No shutoff is unconfirmed: the water is off."
   warning        | 0             | "Stopped. No shutoff is unconfirmed, but a WARNING was running, and the water was left on."
   quiet          | 0             | "Stopped. No shutoff is unconfirmed."
@@ -15,7 +15,7 @@ pub fn Ending.new(state: Controller) -> Ending {
 
   match state.shutoff?.progress() {
     some(:unconfirmed) => :unconfirmed
-    some(:no_flow) => :valve_unheard
+    some(:no_flow) => :no_flow
     some(:water_off) => :water_off
     none if not state.warnings().is_empty() => :warning
     none => :quiet

@@ -62,8 +62,8 @@ pub fn ask<R>(errand: Errand, limit: Duration, request: fn() -> R fails Fault) -
   from = Clock.monotonic()
   track(errand, request) catch :status(503) {
     _counted = TurnedAway(errand)
-    refused = Span { from, to: Clock.monotonic() }
-    if not wait_until_served(errand.other(), refused, limit) { fail Fault.status(503) }
+    first_try = Span { from, to: Clock.monotonic() }
+    if not wait_until_served(errand.other(), first_try, limit) { fail Fault.status(503) }
     let_settle(errand.other(), limit)
     track(errand, request)
   }

@@ -179,14 +179,17 @@ spec fn flows_again(was: Controller, event: Event) -> Bool {
   is_confirmed(was) and event is :meter_read(rate, _) and rate > 0.0
 }
 
-spec fn was_heard(state: Controller) -> Bool {
-  state.shutoff is some(shutoff) and shutoff.was_heard
+spec fn was_accepted(state: Controller) -> Bool {
+  state.shutoff is some(shutoff) and shutoff.was_accepted
 }
 
 // A fresh reading has shown no flow, and the valve has accepted a request.
-pub spec fn is_off(state: Controller) -> Bool { is_confirmed(state) and was_heard(state) }
+pub spec fn is_off(state: Controller) -> Bool { is_confirmed(state) and was_accepted(state) }
 
-pub spec fn may_be_open(state: Controller) -> Bool { is_confirmed(state) and not was_heard(state) }
+// The state that NO FLOW announces: a fresh reading has shown none, but the valve hasn't accepted.
+pub spec fn is_no_flow(state: Controller) -> Bool {
+  is_confirmed(state) and not was_accepted(state)
+}
 
 pub spec fn confirming_needs_fresh_reading(
   was: Controller,
@@ -235,11 +238,11 @@ pub spec fn keeps_trying(
     and shutoff.next_request == (if outcome.closes_valve { now + was.policy.retry } else { due })
 }
 
-// The valve has heard only once it has accepted a request that was sent during this shutoff.
-pub spec fn heard_needs_acceptance(was: Controller, next: Controller, event: Event) -> Bool {
+// An acceptance counts just if its request was sent during this shutoff.
+pub spec fn acceptance_is_of_this_shutoff(was: Controller, next: Controller, event: Event) -> Bool {
   shutoff = next.shutoff else return true
   is_accepted = event is :valve_accepted(sent_at) and sent_at >= shutoff.began
-  was_heard(next) == (is_accepted or (was_heard(was) and not flows_again(was, event)))
+  was_accepted(next) == (is_accepted or (was_accepted(was) and not flows_again(was, event)))
 }
 
 // The length that the latest reminder gave, or 0s if this shutoff has had none.
@@ -315,11 +318,11 @@ pub spec fn notice_is_truthful(
     :wet_during_shutoff(floor) => event == :floor_read(floor, true)
       and not was.wet_floors.has(floor)
       and next.shutoff is not none
-    :no_flow => may_be_open(next) and not may_be_open(was)
+    :no_flow => is_no_flow(next) and not is_no_flow(was)
     :water_off => is_off(next) and not is_off(was)
     :flowing_again => flows_again(was, event)
     :was_reset => event is :reset and is_off(was)
-    :was_reset_unheard => event is :reset and may_be_open(was)
+    :was_reset_at_no_flow => event is :reset and is_no_flow(was)
     :nothing_to_reset => event is :reset and is_guarding(was, next)
     :not_off_yet => event is :reset and next.shutoff is not none
   }
@@ -338,6 +341,6 @@ pub spec fn stop_is_truthful(state: Controller, line: Str, exit_code: Int) -> Bo
     and line.contains("STILL UNCONFIRMED") == is_unconfirmed
     and line.contains("No shutoff is unconfirmed") == (not is_unconfirmed)
     and line.contains("the water is off") == is_off(state)
-    and line.contains("the valve may still be open") == may_be_open(state)
+    and line.contains("the valve may still be open") == is_no_flow(state)
     and line.contains("WARNING") == has_warning(state)
 }

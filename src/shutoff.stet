@@ -6,8 +6,8 @@ pub type Shutoff {
   // A fresh reading has shown no flow, and none since has shown any. Nor has the meter gone silent
   // since then, unless the water was already off.
   pub readonly is_confirmed: Bool = false,
-  // The valve has accepted a request. That only shows that it heard, and not that it closed.
-  pub readonly was_heard: Bool = false,
+  // The valve has accepted a request. That doesn't show that it closed.
+  pub readonly was_accepted: Bool = false,
   // The length that the latest reminder gave.
   pub readonly reminded_of: Duration = 0s,
 }
@@ -15,19 +15,19 @@ pub type Shutoff {
 // All that the owner is told of a shutoff goes by this.
 pub type Progress =
   | unconfirmed
-  | no_flow  // It's confirmed, but the valve hasn't heard, and so may still be open.
+  | no_flow  // It's confirmed, but the valve hasn't accepted, and so may still be open.
   | water_off
 
 // Begins a shutoff, whose first request is due at once.
 pub fn Shutoff.new(now: MonotonicTime) -> Shutoff { Shutoff { began: now, next_request: now } }
 
 pub fn Shutoff.progress(self) -> Progress {
-  if not @is_confirmed { :unconfirmed } else if @was_heard { :water_off } else { :no_flow }
+  if not @is_confirmed { :unconfirmed } else if @was_accepted { :water_off } else { :no_flow }
 }
 
 // Returns whether to ask the valve to close now, and if so schedules the next request.
 pub fn Shutoff.take_request(edit self, now: MonotonicTime, retry: Duration) -> Bool {
-  // A valve that hasn't heard is asked even when nothing flows, as the meter can miss a drip.
+  // A valve that hasn't accepted is asked even when nothing flows, as the meter can miss a drip.
   if @progress() is :water_off or now < @next_request { return false }
   @next_request = now + retry
   true
@@ -61,5 +61,5 @@ pub fn Shutoff.note_meter_silent(edit self) {
 }
 
 pub fn Shutoff.note_accepted(edit self, sent_at: MonotonicTime) {
-  if sent_at >= @began { @was_heard = true }
+  if sent_at >= @began { @was_accepted = true }
 }

@@ -27,7 +27,7 @@ test "only a reading that was asked for after the shutoff began confirms it" {
   expect shutoff.is_confirmed
 }
 
-test "with no flow, the requests go on only until the valve has heard one" {
+test "with no flow, the requests go on only until the valve has accepted one" {
   var shutoff = Shutoff(at(10s))
   shutoff.read_meter(false, at(11s), at(11s))
   shutoff.note_accepted(at(9s))  // This answers a request of an earlier shutoff.

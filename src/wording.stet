@@ -30,7 +30,7 @@ pub fn Wording.notice(self, notice: Notice) -> Text {
       "WATER OFF: a fresh reading shows no flow. Type `reset` before you open the valve."
     :flowing_again => "SHUTTING OFF AGAIN: water is flowing, so the shutoff is unconfirmed."
     :was_reset => "Reset: watching for leaks again. You can open the valve."
-    :was_reset_unheard =>
+    :was_reset_at_no_flow =>
       "Reset: watching for leaks again. The valve hasn't accepted a request, so check it by hand."
     :nothing_to_reset => "There's no shutoff to reset."
     :not_off_yet => "Can't reset: the shutoff is still unconfirmed."
@@ -97,7 +97,7 @@ pub fn Wording.status(
 // The first part of the status.
 fn headline(state: Controller) -> Text {
   claim result.contains("the water is off") == promises.is_off(state)
-  claim result.contains("the valve may still be open") == promises.may_be_open(state)
+  claim result.contains("the valve may still be open") == promises.is_no_flow(state)
 
   match state.shutoff?.progress() {
     none => "watching"

@@ -36,7 +36,7 @@ test worded {
   :water_off               => "WATER OFF: a fresh reading shows no flow. Type `reset` before you open the valve."
   :flowing_again           => "SHUTTING OFF AGAIN: water is flowing, so the shutoff is unconfirmed."
   :was_reset               => "Reset: watching for leaks again. You can open the valve."
-  :was_reset_unheard       => "Reset: watching for leaks again. The valve hasn't accepted a request, so check it by hand."
+  :was_reset_at_no_flow    => "Reset: watching for leaks again. The valve hasn't accepted a request, so check it by hand."
   :nothing_to_reset        => "There's no shutoff to reset."
   :not_off_yet             => "Can't reset: the shutoff is still unconfirmed."
 }
@@ -55,7 +55,7 @@ test "what happens in the house is an alert, and a mere answer isn't" {
     :water_off,
     :flowing_again,
     :was_reset,
-    :was_reset_unheard,
+    :was_reset_at_no_flow,
   ]
   others: List<Notice> = [
     :nothing_to_cancel,

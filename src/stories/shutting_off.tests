@@ -1,7 +1,7 @@
 // Stories of a shutoff, from its warning until the water is off.
 import server/scenarios { Peers, becomes_true, set_peer, wait }
 import ./helpers/house { House, burst_pipe, hold_meter_at }
-import ./helpers/lines { no_flow, off_stop, quiet_stop, unconfirmed_stop, unheard_stop, water_off }
+import ./helpers/lines { no_flow, no_flow_stop, off_stop, quiet_stop, unconfirmed_stop, water_off }
 import ./helpers/owner { reply_to, says, says_at, stop, wait_until, without_time }
 import ./helpers/setup { lifelike_times, short_times, shortest_times, with_guard }
 
@@ -196,7 +196,7 @@ test "once water flows again, the valve has to accept anew before the water is c
     Peers.tap_is_on = false
     wait(1s)
     expect guard.stdout()[seen..].count(no_flow) == 1 and guard.stdout().count("WATER OFF") == 1
-    expect stop(guard) == (0, unheard_stop)
+    expect stop(guard) == (0, no_flow_stop)
   })
 }
 

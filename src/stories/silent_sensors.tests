@@ -1,7 +1,7 @@
 // Stories of devices that are slow, or give no answer.
 import server/scenarios { HostProcess, Peers, becomes_true, set_peer, wait }
 import ./helpers/house { House, burst_pipe, hold_meter_at }
-import ./helpers/lines { no_flow, off_stop, quiet_stop, unconfirmed_stop, unheard_stop }
+import ./helpers/lines { no_flow, no_flow_stop, off_stop, quiet_stop, unconfirmed_stop }
 import ./helpers/owner { reply_to, says, says_at, stop, type_at, wait_until }
 import ./helpers/setup { lifelike_times, recheck_times, short_times, with_guard }
 
@@ -76,7 +76,7 @@ test "a valve that closes, but answers later than --timeout, never gives WATER O
     }
 
     wait_until(guard, 4.8s)
-    expect stop(guard) == (0, unheard_stop)
+    expect stop(guard) == (0, no_flow_stop)
     expect guard.stdout().count("NO FLOW") == 1 and not guard.stdout().contains("WATER OFF")
   })
 }
@@ -184,7 +184,7 @@ test "a meter that comes back before the valve has accepted gives NO FLOW again"
     set_peer("meter", :ok)
     expect says_at(guard, no_flow, 5.75s, count: 2)
     wait_until(guard, 6.5s)
-    expect stop(guard) == (0, unheard_stop)
+    expect stop(guard) == (0, no_flow_stop)
   })
 }
 

@@ -1,7 +1,7 @@
 // Stories of a stop, with its last line and its exit code.
 import server/scenarios { Peers, set_peer, wait }
 import ./helpers/house { House, burst_pipe }
-import ./helpers/lines { no_flow, quiet_stop, unconfirmed_stop, unheard_stop, warning_stop }
+import ./helpers/lines { no_flow, no_flow_stop, quiet_stop, unconfirmed_stop, warning_stop }
 import ./helpers/owner { says, stop }
 import ./helpers/setup { lifelike_times, with_guard }
 
@@ -30,7 +30,7 @@ test "a stop says that the valve may still be open if it never accepted a reques
     set_peer("valve", each(:down, :stall, :status(500), :status(302)))
     Peers.wet_floors.add("kitchen")
     expect says(guard, no_flow, within: 36s)
-    expect stop(guard) == (0, unheard_stop) and not Peers.valve_is_closed
+    expect stop(guard) == (0, no_flow_stop) and not Peers.valve_is_closed
   })
 }
 
@@ -48,7 +48,7 @@ test "a request that's accepted only after the stop doesn't change the last line
   with_guard("{lifelike_times} --timeout 5s", guard => {
     set_peer("valve", :slow(4s))
     Peers.wet_floors.add("kitchen")
-    expect says(guard, no_flow, within: 36s) and stop(guard) == (0, unheard_stop)
+    expect says(guard, no_flow, within: 36s) and stop(guard) == (0, no_flow_stop)
     expect guard.stdout().contains("Asked the valve to close, and it accepted.")
   })
 }

@@ -16,7 +16,7 @@ pub const off_stop = "Stopped. No shutoff is unconfirmed: the water is off."
 pub const unconfirmed_stop =
   "Stopped. A shutoff is STILL UNCONFIRMED: water may be running. Close the main by hand."
 
-pub const unheard_stop =
+pub const no_flow_stop =
   "Stopped. No shutoff is unconfirmed: the flow stopped, but the valve may still be open."
 
 pub const warning_stop =

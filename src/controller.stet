@@ -61,6 +61,17 @@ pub table Notice.is_answer(self) -> Bool {
   :no_flow or :water_off or :flowing_again                                      => false
 }
 
+// Whether it's sent to the owner's phone, as well as printed.
+pub table Notice.is_alert(self) -> Bool {
+  :warning(_) or :canceled(_) or :warning_postponed              => true
+  :shutting_off(_) or :still_trying(_) or :wet_during_shutoff(_) => true
+  :no_flow or :water_off or :flowing_again                       => true
+  :was_reset or :was_reset_at_no_flow                            => true
+  :nothing_to_cancel or :no_such_warning or :too_late            => false
+  :snoozed(_) or :snooze_ended or :not_snoozed                   => false
+  :nothing_to_reset or :not_off_yet                              => false
+}
+
 pub data Outcome { closes_valve: Bool, notices: List<Notice> }
 
 pub type Controller {

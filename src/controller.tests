@@ -367,3 +367,35 @@ test "a guard that was frozen gives only the latest reminder" {
   expect controller.step(:tick, at(62m)) == says([])
   expect controller.step(:tick, at(63m)) == closes([:still_trying(62m)])
 }
+
+// ## Notices
+
+test "what happens in the house is an alert, and a mere answer isn't" {
+  sensor: Sensor = each(:meter, :floor(1))
+  alerts: List<Notice> = [
+    :warning(sensor),
+    :canceled(sensor),
+    :warning_postponed,
+    :shutting_off(sensor),
+    :still_trying(2m),
+    :wet_during_shutoff(1),
+    :no_flow,
+    :water_off,
+    :flowing_again,
+    :was_reset,
+    :was_reset_at_no_flow,
+  ]
+  others: List<Notice> = [
+    :nothing_to_cancel,
+    :no_such_warning,
+    :snoozed(2h),
+    :snooze_ended,
+    :not_snoozed,
+    :too_late,
+    :nothing_to_reset,
+    :not_off_yet,
+  ]
+
+  expect alerts.all(notice => notice.is_alert())
+  expect not others.any(notice => notice.is_alert())
+}

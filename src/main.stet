@@ -86,17 +86,21 @@ fn read_home() -> Home {
 fn guard(home: Home, signals: sockets.SignalQueue) -> u8 {
   // The farewell is about the state that the run ended in, and nothing is said after it.
   claim any runner.run(_, _) returned state { say_farewell(state) returned result }
-  claim after say_farewell(_) returned _ { output.say never called }
+  claim after say_farewell(_) returned _ {
+    output.say never called and output.say_and_alert never called
+  }
 
   say_farewell(runner.run(home, signals))
 }
 
 // Says the last line, and returns the exit code.
 fn say_farewell(state: Controller) -> u8 {
-  claim last output.say(line) returned _ and promises.stop_is_truthful(state, line, result)
+  claim last output.say_and_alert(line) returned _
+    and promises.stop_is_truthful(state, line, result)
+  claim output.say never called
 
   ending = Ending(state)
-  output.say(ending.last_line)
+  output.say_and_alert(ending.last_line)
   ending.exit_code
 }
 

@@ -79,6 +79,7 @@ fn Notifier.deliver(self, alert: Alert) -> Fate {
 // The outbox closes with the last line, which has to stay last.
 fn report(message: Str) {
   claim before output.say(_) { Alerts.is_closed returned false }
+  claim output.say_and_alert never called
 
   if not Alerts.is_closed() { say(message) }
 }

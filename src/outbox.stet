@@ -4,12 +4,6 @@ import tasks
 
 const max_undelivered = 100
 
-// How the lines that are also alerts begin. The first two are the first line and the last.
-const openings: List<Text> = [
-  "Watching the meter", "Stopped.", "WARNING", "Canceled", "The flow warning", "SHUTTING OFF",
-  "STILL TRYING", "NO FLOW", "WATER OFF", "WET", "Reset", "SILENT", "Readings from",
-]
-
 pub const changed = tasks.Notify.new()
 
 pub data Alert is Json { id: Int, text: Text }
@@ -23,8 +17,6 @@ pub type Outbox { waiting: List<Alert> = [], last_id: Int = 0, is_open: Bool }
   // The alerts that wait are the newest ones, in order and with none missing.
   claim @waiting.size <= 100 and @waiting.size <= @last_id
   claim every place, alert in @waiting { alert.id == @last_id - @waiting.size + 1 + place }
-
-pub fn is_alert(message: Str) -> Bool { openings.any(opening => message.starts_with(opening)) }
 
 pub fn Outbox.new(is_open: Bool) -> Outbox {
   claim result.last_id == 0 and result.is_open == is_open

@@ -45,12 +45,17 @@ pub fn Backlog.close(edit self) {
 
 pub fn Backlog.is_closed(self) -> Bool { @closed }
 
-// Never waits. A line that's an alert is sent just as it's printed.
-pub fn say(message: Str) {
-  line = "{Clock.now()} {message}"
+// Prints a line, and sends no alert. Never waits.
+pub fn say(message: Str) { Output.add(with_time(message)) }
+
+// Prints a line, and sends that same line as the next alert. Never waits.
+pub fn say_and_alert(message: Str) {
+  line = with_time(message)
   Output.add(line)
-  if outbox.is_alert(message) { Alerts.add(line) }
+  Alerts.add(line)
 }
+
+fn with_time(message: Str) -> Text { "{Clock.now()} {message}" }
 
 // Runs `work`, and meanwhile prints what it says.
 pub fn print_during<R>(work: fn() -> R) -> R {

@@ -44,10 +44,9 @@ test "a reader that falls far behind loses the oldest lines, and is told" {
   expect backlog.take_all() == ""
 }
 
-test "only a line that begins as an alert does is one" with Alerts = Outbox(is_open: true) {
-  for message in ["Status: watching; WARNING: wet floor.", "Can't reset.", "WET: wet floor."] {
-    say(message)
-  }
+test "a line's words don't make it an alert" with Alerts = Outbox(is_open: true) {
+  for message in ["Status: watching; WARNING: wet floor.", "WET: wet floor."] { say(message) }
+  say_and_alert("Any words at all.")
 
   printed = Output.take_all().lines()
   expect Alerts.undelivered() == 1 and Alerts.oldest()?.text == printed[2]

@@ -11,7 +11,7 @@ import ./hub { Lanes, Traffic }
 import ./keyboard { Keyboard }
 import ./notifier { Notifier }
 import ./outbox { Alerts }
-import ./output { say }
+import ./output { say, say_and_alert }
 import ./phone { Calls, Phone }
 import ./silence { Silence }
 import ./warning_ids { WarningIds }
@@ -102,9 +102,14 @@ fn control(home: Home, close_valve: fn(MonotonicTime)) -> Controller {
     }
   }
 
-  words = Wording { policy: home.policy, floor_names: home.floors.map(floor => floor.name) }
+  words = Wording {
+    policy: home.policy,
+    floor_names: home.floors.map(floor => floor.name),
+    has_phone: home.phone is not none,
+  }
+
   var state = Controller(home.policy, home.floors.size), silence = Silence(), ids = WarningIds()
-  say("Watching the meter and {home.floors.size.with_noun("floor sensor")}.")
+  say_and_alert("Watching the meter and {home.floors.size.with_noun("floor sensor")}.")
   say(commands.help)
 
   loop {
@@ -112,17 +117,18 @@ fn control(home: Home, close_valve: fn(MonotonicTime)) -> Controller {
     now = Clock.monotonic()
     went_silent = input is :missed(missing, _) and silence.note_miss(missing)
     match input {
-      :answered(sensor, _) => if silence.note_answer(sensor) { say(words.answering_again(sensor)) }
-      :missed(sensor, fault) => if went_silent { say(words.silent(sensor, fault)) }
+      :answered(sensor, _) => if silence.note_answer(sensor) {
+        say_and_alert(words.answering_again(sensor))
+      }
+      :missed(sensor, fault) => if went_silent { say_and_alert(words.silent(sensor, fault)) }
       :event(_) | :command(_, _) | :stop => {}
     }
 
     outcome = state.step(input.as_event(ids, went_silent), now)
     var answer = ""
     for notice in outcome.notices {
-      line = word_notice(home, words, notice, edit ids)
-      say(line)
-      if notice.is_answer() { answer.add("{line}\n") }
+      announce(notice, words, edit ids)
+      if notice.is_answer() { answer.add("{words.notice(notice)}\n") }
     }
 
     if outcome.closes_valve { close_valve(now) }
@@ -138,13 +144,13 @@ fn control(home: Home, close_valve: fn(MonotonicTime)) -> Controller {
   }
 }
 
-// A warning gets the id of the next alert, so the line has to be said at once.
-fn word_notice(home: Home, words: Wording, notice: Notice, edit ids: WarningIds) -> Text {
-  :warning(sensor) = notice else return words.notice(notice)
+fn announce(notice: Notice, words: Wording, edit ids: WarningIds) {
+  if not notice.is_alert() { return say(words.notice(notice)) }
+
+  // A warning is known by its alert's id. Nothing here waits, so no other alert can take that id.
   id = Alerts.next_id()
-  ids.note(sensor, id)
-  hint = if home.phone is none { "" } else { " From your phone, send `cancel {id}`." }
-  words.notice(notice) + hint
+  if notice is :warning(sensor) { ids.note(sensor, id) }
+  say_and_alert(words.alert(notice, id))
 }
 
 fn next_input() -> Input {

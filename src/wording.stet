@@ -4,7 +4,7 @@ import ./controller { Controller, Notice, Policy, Sensor }
 import ./devices { Fault }
 import ./promises
 
-pub data Wording { policy: Policy, floor_names: List<Text> }
+pub data Wording { policy: Policy, floor_names: List<Text>, has_phone: Bool }
 
 pub fn Wording.notice(self, notice: Notice) -> Text {
   match notice {
@@ -35,6 +35,12 @@ pub fn Wording.notice(self, notice: Notice) -> Text {
     :nothing_to_reset => "There's no shutoff to reset."
     :not_off_yet => "Can't reset: the shutoff is still unconfirmed."
   }
+}
+
+// Words a notice that's sent as the alert with this id.
+pub fn Wording.alert(self, notice: Notice, id: Int) -> Text {
+  if notice is not :warning(_) or not @has_phone { return @notice(notice) }
+  "{@notice(notice)} From your phone, send `cancel {id}`."
 }
 
 fn Wording.cause(self, sensor: Sensor) -> Text {

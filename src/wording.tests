@@ -1,5 +1,3 @@
-import ./ending { Ending }
-import ./outbox { is_alert }
 import ./times { at }
 
 const policy = Policy {
@@ -11,7 +9,7 @@ const policy = Policy {
   remind: 2m,
 }
 
-const words = Wording { policy, floor_names: ["kitchen", "cellar"] }
+const words = Wording { policy, floor_names: ["kitchen", "cellar"], has_phone: false }
 
 fn worded(notice: Notice) -> Text { words.notice(notice) }
 
@@ -39,39 +37,6 @@ test worded {
   :was_reset_at_no_flow    => "Reset: watching for leaks again. The valve hasn't accepted a request, so check it by hand."
   :nothing_to_reset        => "There's no shutoff to reset."
   :not_off_yet             => "Can't reset: the shutoff is still unconfirmed."
-}
-
-// An alert is known by how it begins, so a change of words could lose one.
-test "what happens in the house is an alert, and a mere answer isn't" {
-  sensor: Sensor = each(:meter, :floor(1))
-  alerts: List<Notice> = [
-    :warning(sensor),
-    :canceled(sensor),
-    :warning_postponed,
-    :shutting_off(sensor),
-    :still_trying(2m),
-    :wet_during_shutoff(1),
-    :no_flow,
-    :water_off,
-    :flowing_again,
-    :was_reset,
-    :was_reset_at_no_flow,
-  ]
-  others: List<Notice> = [
-    :nothing_to_cancel,
-    :no_such_warning,
-    :snoozed(2h),
-    :snooze_ended,
-    :not_snoozed,
-    :too_late,
-    :nothing_to_reset,
-    :not_off_yet,
-  ]
-
-  expect alerts.all(notice => is_alert(worded(notice)))
-  expect not others.any(notice => is_alert(worded(notice)))
-  expect is_alert(words.silent(sensor, :too_slow)) and is_alert(words.answering_again(sensor))
-  expect Ending.all.all(ending => is_alert(ending.last_line))
 }
 
 test "the status has each warning, the flow, the snooze and the silent sensors" {

@@ -71,6 +71,20 @@ test "a silent sensor and its return are alerts, and a snooze and its end aren't
   })
 }
 
+test "a silent meter and its return are alerts, and no line about the input is" {
+  with_guard("{shortest_times} {notifying()}", guard => {
+    guard.type_text("status\nhelp\ncancel\nreset\n")
+    guard.close_input()
+    set_peer("meter", :status(503))
+    wait_until(guard, 1s)
+    set_peer("meter", :ok)
+    wait_until(guard, 2s)
+    expect guard.stdout().contains("Input has ended") and alert_ids(guard) == [1, 2, 3]
+    expect alert_texts()[1].starts_with("SILENT: the meter")
+    expect alert_texts()[2] == "Readings from the meter are back."
+  })
+}
+
 test "an alert that fails is tried again, ahead of the rest, and holds up nothing else" {
   Peers.alert_status = each(503, 302)
   failing = "ALERTS FAILING: it answered with status {Peers.alert_status}."

@@ -9,12 +9,13 @@ import server/mailbox
 import ./controller { Controller, Length, Policy }
 import ./devices { Device }
 import ./flow { Rate }
+import ./home { Floor, Home }
 import ./notifier { Notifier }
 import ./outbox { Alerts, Outbox }
 import ./output { Backlog, Output }
 import ./phone { Calls, Phone }
 import ./secret { Secret }
-import ./runner { Floor, Home }
+import ./runner
 import ./ending { Ending }
 import ./promises
 

@@ -1,0 +1,22 @@
+// The task that makes one request to the valve.
+import ./devices { Device }
+import ./home { Home }
+import ./hub
+import ./inputs { post }
+import ./output { say }
+
+pub fn ask_valve(home: Home, sent_at: MonotonicTime) {
+  // The controller hears of an acceptance just when there was one.
+  claim before post(input) {
+    input == :event(:valve_accepted(sent_at)) and Device.close returned _
+  }
+
+  claim Device.close called and (post called) == (Device.close returned _)
+
+  hub.ask(:closing, home.hub_limit(), () => home.valve.close()) catch fault {
+    return say("Asked the valve to close, but {fault.describe()}.")
+  }
+
+  say("Asked the valve to close, and it accepted.")
+  post(:event(:valve_accepted(sent_at)))
+}

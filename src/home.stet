@@ -1,6 +1,7 @@
 // The devices and the settings that the command line gives.
 import ./controller { Length, Policy }
 import ./devices { Device }
+import ./hub { Turns }
 import ./notifier { Notifier }
 import ./phone { Phone }
 
@@ -16,8 +17,4 @@ pub data Home {
   phone: Phone?,
 }
 
-// The sensors are asked in turn, evenly spread over each poll, as one hub may serve them all.
-pub fn Home.turn(self) -> Duration { @poll / (@floors.size + 1) }
-
-// A hub that's quicker than this can serve both a sensor and the valve in one turn.
-pub fn Home.hub_limit(self) -> Duration { @turn() / 2 }
+pub fn Home.turns(self) -> Turns { Turns { poll: @poll, floor_count: @floors.size } }

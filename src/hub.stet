@@ -3,12 +3,35 @@
 // sent again once the other has been served. A lock would be simpler, but a device that hangs would
 // then delay the rest.
 import tasks
+import ./controller { Length, Sensor }
 import ./devices { Fault }
 
 // A hub may stay busy for a moment after it answers, and that's when the valve tends to be asked.
 const settle = 10ms
 
 const changed = tasks.Notify.new()
+
+// ## Turns
+
+// Each poll is divided evenly among the sensors: the floors in order, and then the meter.
+pub data Turns { poll: Length, floor_count: Size }
+
+fn Turns.length(self) -> Duration { @poll / (@floor_count + 1) }
+
+// A hub that's quicker than this can serve both a sensor and the valve in one turn.
+pub fn Turns.hub_limit(self) -> Duration { @length() / 2 }
+
+pub fn Turns.first(self, sensor: Sensor, start: MonotonicTime) -> MonotonicTime {
+  place = if sensor is :floor(floor) { floor } else { @floor_count }
+  start + @length() * place
+}
+
+// However late a turn is taken, the next keeps its place, so that no two sensors drift together.
+pub fn Turns.next(self, turn: MonotonicTime, now: MonotonicTime) -> MonotonicTime {
+  turn + @poll * (1 + (now - turn) / @poll)
+}
+
+// ## Second tries
 
 pub type Errand = reading | closing
 
@@ -83,6 +106,9 @@ fn wait_until_served(errand: Errand, span: Span, limit: Duration) -> Bool {
   Traffic.lane(errand).last_served is some(served) and served.overlaps(span)
 }
 
+// Waits until the hub should be free after the errand's latest request. That's `settle` after its
+// answer, or `limit` after it was sent if that's sooner. A hub within the limit is free by then,
+// and a longer wait could push the next request into another sensor's turn.
 fn let_settle(errand: Errand, limit: Duration) {
   served = Traffic.lane(errand).last_served else return
   _ = tasks.sleep(min(served.to + settle, served.from + limit) - Clock.monotonic())

@@ -1,3 +1,5 @@
+import ./times { at }
+
 with Traffic = Lanes()
 
 const limit = 100ms
@@ -32,6 +34,15 @@ fn tries(
     () => ask(other, limit, () => answer(delay, its_fault)) catch _ {},
   )
   times
+}
+
+test "the floors go first and the meter last, and a late turn moves no later one" {
+  turns = Turns { poll: 3s, floor_count: 2 }
+  sensors: List<Sensor> = [:floor(0), :floor(1), :meter]
+  expect sensors.map(sensor => turns.first(sensor, at(0s))) == [at(0s), at(1s), at(2s)]
+  expect turns.next(at(1s), now: at(each(1s, 3.9s))) == at(4s)
+  expect turns.next(at(1s), now: at(8s)) == at(10s)
+  expect turns.hub_limit() == 500ms
 }
 
 test "a request that was turned away is sent once more, just after the other has been served" {

@@ -114,12 +114,8 @@ fn announce(notice: Notice, words: Wording, edit ids: WarningIds) {
 }
 
 fn listen(home: Home, signals: sockets.SignalQueue) {
-  start = Clock.monotonic()
   _ = tasks.all(
-    () => tasks.each_index(home.floors.size, floor => {
-      sensors.poll(home, :floor(floor), start + home.turn() * floor)
-    }),
-    () => sensors.poll(home, :meter, start + home.turn() * home.floors.size),
+    () => sensors.poll_all(home),
     () => owner.hear_keyboard(home),
     owner.hear_phone,
     () => owner.hear_signals(signals),

@@ -6,18 +6,27 @@ import ./home { Home }
 import ./hub
 import ./inputs { post }
 
-pub fn poll(home: Home, sensor: Sensor, first_turn: MonotonicTime) {
+// Reads each sensor in its turn, until the task is canceled.
+pub fn poll_all(home: Home) {
+  start = Clock.monotonic()
+  _ = tasks.all(
+    () => tasks.each_index(home.floors.size, floor => poll(home, :floor(floor), start)),
+    () => poll(home, :meter, start),
+  )
+}
+
+fn poll(home: Home, sensor: Sensor, start: MonotonicTime) {
   // A reading is passed on just as it was taken, and a miss never stands in for one.
   claim before post(input) {
     input is :missed(_, _)
       or (input is :answered(_, event) and last read(_, sensor) returned got and got == event)
   }
 
-  var turn = first_turn
+  turns = home.turns()
+  var turn = turns.first(sensor, start)
   while tasks.sleep(turn - Clock.monotonic()) is :woke {
-    // However late this turn is, the next keeps its place, so that no two sensors drift together.
-    turn += home.poll * (1 + (Clock.monotonic() - turn) / home.poll)
-    event = hub.ask(:reading, home.hub_limit(), () => read(home, sensor)) catch fault {
+    turn = turns.next(turn, Clock.monotonic())
+    event = hub.ask(:reading, turns.hub_limit(), () => read(home, sensor)) catch fault {
       post(:missed(sensor, fault))
       continue
     }

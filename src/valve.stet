@@ -13,7 +13,7 @@ pub fn ask_valve(home: Home, sent_at: MonotonicTime) {
 
   claim Device.close called and (post called) == (Device.close returned _)
 
-  hub.ask(:closing, home.hub_limit(), () => home.valve.close()) catch fault {
+  hub.ask(:closing, home.turns().hub_limit(), () => home.valve.close()) catch fault {
     return say("Asked the valve to close, but {fault.describe()}.")
   }
 

@@ -8,6 +8,7 @@ import ./inputs { post }
 import ./keyboard { Keyboard }
 import ./output { say }
 import ./phone { Calls }
+import ./wording
 
 pub fn hear_signals(signals: sockets.SignalQueue) {
   // Ctrl-Z is never taken for a stop.
@@ -17,7 +18,7 @@ pub fn hear_signals(signals: sockets.SignalQueue) {
 
   while signals.next() is some(signal) {
     if signal is not :tstp { return post(:stop) }
-    say("Ctrl-Z is ignored: still watching. Ctrl-C stops it.")
+    say(wording.ctrl_z_ignored)
   }
 }
 
@@ -28,17 +29,11 @@ pub fn hear_phone() {
 
 pub fn hear_keyboard(home: Home) {
   obey_each_line(home) catch e {
-    if not tasks.is_canceled() { say("Commands can't be read: {e.unquoted()}.") }
+    if not tasks.is_canceled() { say(wording.input_failed(e)) }
   }
 
   if tasks.is_canceled() { return }
-  say(
-    if home.phone is none {
-      "Input has ended. Still watching, but nothing can be canceled."
-    } else {
-      "Input has ended. Still watching, and taking commands from your phone."
-    }
-  )
+  say(wording.input_ended(has_phone: home.phone is not none))
 }
 
 fn obey_each_line(home: Home) {

@@ -4,6 +4,7 @@ import ./home { Home }
 import ./hub
 import ./inputs { post }
 import ./output { say }
+import ./wording
 
 pub fn ask_valve(home: Home, sent_at: MonotonicTime) {
   // The controller hears of an acceptance just when there was one.
@@ -14,9 +15,9 @@ pub fn ask_valve(home: Home, sent_at: MonotonicTime) {
   claim Device.close called and (post called) == (Device.close returned _)
 
   hub.ask(:closing, home.turns().hub_limit(), () => home.valve.close()) catch fault {
-    return say("Asked the valve to close, but {fault.describe()}.")
+    return say(wording.valve_failed(fault))
   }
 
-  say("Asked the valve to close, and it accepted.")
+  say(wording.valve_accepted)
   post(:event(:valve_accepted(sent_at)))
 }

@@ -1,10 +1,30 @@
 // What the owner is told, in words.
+import io
 import time
 import ./controller { Controller, Notice, Policy, Sensor }
 import ./devices { Fault }
 import ./promises
 
 pub data Wording { policy: Policy, floor_names: List<Text>, has_phone: Bool }
+
+pub const ctrl_z_ignored = "Ctrl-Z is ignored: still watching. Ctrl-C stops it."
+pub const valve_accepted = "Asked the valve to close, and it accepted."
+
+pub fn valve_failed(fault: Fault) -> Text { "Asked the valve to close, but {fault.describe()}." }
+
+pub fn input_failed(problem: io.Error) -> Text { "Commands can't be read: {problem.unquoted()}." }
+
+pub fn input_ended(has_phone: Bool) -> Str {
+  if has_phone {
+    "Input has ended. Still watching, and taking commands from your phone."
+  } else {
+    "Input has ended. Still watching, but nothing can be canceled."
+  }
+}
+
+pub fn Wording.first_line(self) -> Text {
+  "Watching the meter and {@floor_names.size.with_noun("floor sensor")}."
+}
 
 pub fn Wording.notice(self, notice: Notice) -> Text {
   match notice {
@@ -41,6 +61,17 @@ pub fn Wording.notice(self, notice: Notice) -> Text {
 pub fn Wording.alert(self, notice: Notice, id: Int) -> Text {
   if notice is not :warning(_) or not @has_phone { return @notice(notice) }
   "{@notice(notice)} From your phone, send `cancel {id}`."
+}
+
+// The lines that answer a command from the phone. There's a status if it asked for one.
+pub fn Wording.phone_answer(self, notices: [Notice], status: Text?) -> Text {
+  var answer = ""
+  for notice in notices {
+    if notice.is_answer() { answer.add("{@notice(notice)}\n") }
+  }
+
+  if status is some(line) { answer.add("{line}\n") }
+  answer
 }
 
 fn Wording.cause(self, sensor: Sensor) -> Text {

@@ -1,5 +1,5 @@
 // The controller's rules. They take an event and the time, and reach nothing outside.
-import ./floors { FloorAlarm }
+import ./floors { FloorAlarm, Reading }
 import ./flow { FlowAlarm, Rate }
 import ./promises
 import ./shutoff { Shutoff }
@@ -274,7 +274,10 @@ fn Controller.guard(edit self, event: Event, now: MonotonicTime, edit notices: L
 
   match event {
     :floor_read(floor, is_wet) => {
-      if @floors[floor].read(is_wet, now, @policy.warning) { notices.push(:warning(:floor(floor))) }
+      latest = Reading { is_wet, is_new: true }
+      if @floors[floor].check(latest, now, @policy.warning) {
+        notices.push(:warning(:floor(floor)))
+      }
     }
     :meter_read(rate, _) => @flow.read(rate > @policy.trickle, now)
     :cancel => @cancel(now, edit notices)
@@ -290,7 +293,7 @@ fn Controller.guard(edit self, event: Event, now: MonotonicTime, edit notices: L
   }
 }
 
-// This goes by each floor's latest reading and waits for no new one, as a flooded sensor may die.
+// Checks every floor by its remembered reading.
 fn Controller.recheck_floors(edit self, now: MonotonicTime, edit notices: List<Notice>) {
   proved require @shutoff is none
 
@@ -310,9 +313,8 @@ fn Controller.recheck_floors(edit self, now: MonotonicTime, edit notices: List<N
   }
 
   for floor in 0..@floors.size {
-    if @wet_floors.has(floor) and @floors[floor].recheck(now, @policy.warning) {
-      notices.push(:warning(:floor(floor)))
-    }
+    latest = Reading { is_wet: @wet_floors.has(floor), is_new: false }
+    if @floors[floor].check(latest, now, @policy.warning) { notices.push(:warning(:floor(floor))) }
   }
 }
 

@@ -99,6 +99,19 @@ test "with no new reading, a canceled floor warns again just if it was last seen
   expect controller.step(:tick, at(15m + 1us)) == says(if warns { [:warning(kitchen)] } else { [] })
 }
 
+test "at the very moment that an excuse ends, it takes a new wet reading to warn" {
+  var controller = home()
+  for event in [kitchen_wet, :cancel] { _ = controller.step(event, at(0s)) }
+  expect controller.step(:tick, at(15m)) == says([])
+  expect controller.step(kitchen_wet, at(15m)) == says([:warning(kitchen)])
+}
+
+test "of floors that warn again together, the one that was just read is told first" {
+  var controller = home()
+  for event in [kitchen_wet, cellar_wet, :cancel] { _ = controller.step(event, at(0s)) }
+  expect controller.step(cellar_wet, at(16m)) == says([:warning(cellar), :warning(kitchen)])
+}
+
 test "floors that warn again just as a cancel comes are told last, and their warnings stand" {
   var controller = home()
   for event in [cellar_wet, kitchen_wet, :cancel] { _ = controller.step(event, at(0s)) }

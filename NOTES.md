@@ -6,11 +6,15 @@ None.
 ## What must always hold
 1. My water is never shut off without a full warning that I could have canceled.
 2. If I don't cancel a warning, the valve is told to close.
-3. A wet floor warns me at once, even during a snooze.
-4. Water that stays above `--trickle` for too long warns me, and a snooze only postpones that.
+3. A wet floor warns me at once, even during a snooze. If I cancel that, it warns again after
+   `--recheck` so long as its latest reading was wet, even if its sensor has gone silent.
+4. Water that stays above `--trickle` for too long warns me, and a snooze only postpones that. A
+   trickle, which is a reading above 0 and no more than `--trickle`, never starts a flow warning.
 5. I'm told "WATER OFF" or "the water is off" only when a fresh reading has shown no flow and the
    valve has accepted a request. Until then the controller keeps trying, whatever the valve says.
-6. A device that hangs, a flood of input or a screen that nobody reads never holds up the rest.
+   `WATER OFF` is never announced while the meter is `SILENT`.
+6. Nothing holds up a warning, the valve, another sensor or a stop: not a device that hangs, a flood
+   of input, a screen that nobody reads, a dead alert address or any caller.
 7. When I stop the controller, it tells me truthfully whether a shutoff is unconfirmed, and its exit
    code tells me only that.
 8. Neither Ctrl-Z nor Ctrl-D stops the guarding, or takes away my chance to cancel. The exception is
@@ -20,12 +24,7 @@ None.
     waiting, or the program stops. One that's refused never holds back the rest.
 11. Nobody without my secret can give a command, and a cancel from my phone ends only the warning
     that it names. The secret is never printed or sent.
-12. Neither a dead alert address nor any caller holds up a warning, the valve or a stop.
-13. A trickle, which is a reading above 0 and no more than `--trickle`, never starts a flow warning,
-    however long it lasts.
-14. A busy hub that's within README.md's limit has every sensor read, and its valve reached.
-15. Silence never makes things look safe: a canceled floor that hasn't read dry warns again, and
-    `WATER OFF` is never announced while the meter is `SILENT`.
+12. A busy hub that's within README.md's limit has every sensor read, and its valve reached.
 
 ## Other rules
 - The floors take their turns in command-line order, the first at once, and the meter comes last. A
@@ -45,18 +44,14 @@ None.
   ends, a whole new countdown starts then. Snoozed time counts as running.
 - The valve isn't checked before it's needed, since its only request closes it. A wrong address or a
   dead valve shows only once a shutoff has begun.
-- A reading is fresh if the meter was asked for it after the shutoff began.
-- A fresh reading of no flow confirms a shutoff. If the valve hasn't accepted a request yet, that's
-  told once as `NO FLOW`, and `status` and a stop say that the valve may still be open. The requests
-  go on, and `WATER OFF` comes once one is accepted. A `reset` is allowed meanwhile, and says to check
-  the valve by hand. It ends the requests, though one that's under way may still close the valve.
-- A confirmed shutoff stays in force until `reset`. Any flow before that makes it unconfirmed again:
-  the valve is told to close with no new warning, and the reading and the acceptance are needed anew.
-- To a shutoff, a trickle is flow (rule 5). It confirms none, and makes a confirmed one unconfirmed.
-- When a silent meter undoes `NO FLOW`, only `SILENT` is said. Requests and reminders keep their times,
-  and an acceptance meanwhile counts. The next reading of 0 gives `WATER OFF`, or `NO FLOW` again. One
-  above 0 gives no line, as in any unconfirmed shutoff.
-- A meter that goes silent after `WATER OFF` is reported, and the shutoff stays confirmed.
+- A shutoff is confirmed by a reading of 0 that was asked for after it began, and two things undo that.
+  - Any flow before `reset`, even a trickle, begins it again with no new warning, and the reading and
+    the valve's acceptance are needed anew.
+  - A meter that goes silent undoes `NO FLOW`, but not `WATER OFF`. Only `SILENT` is said, requests and
+    reminders keep their times, and an acceptance meanwhile counts. The next reading of 0 gives
+    `WATER OFF`, or `NO FLOW` again. One above 0 gives no line.
+- After `NO FLOW`, `status` and a stop say that the valve may still be open. A `reset` then says to
+  check the valve by hand. It ends the requests, though one that's under way may still close the valve.
 - Nothing is saved, so after a restart a leak has to be noticed again, and gets a new warning.
 - Each sensor has a countdown of its own, and the first to run out starts the shutoff.
 - A cancel or a snooze that comes just as the countdown runs out is too late.

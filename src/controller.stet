@@ -114,112 +114,64 @@ pub fn Controller.step(edit self, event: Event, now: MonotonicTime) -> Outcome {
 
   claim @policy == old @policy and @floors.size == (old @floors).size
 
-  // The valve is told to close when a warning runs out, and never before.
-  claim if old @shutoff is none {
-    result.closes_valve == promises.has_run_out(old self, now)
-      and (@shutoff is not none) == result.closes_valve
-  }
+  // The rest are grouped by the rule in NOTES.md that they keep. One that's marked as a harm says
+  // what must never happen. It may follow from those above it, and stays in case they have a slip.
 
-  // That's announced once, with the sensor whose warning ran out first.
+  // Rules 1 and 2: the water is shut off just when a full warning has run out, uncanceled.
+  claim promises.shutoff_begins_when_due(old self, self, now, result)
   claim promises.shutoff_is_announced(old self, now, result)
-
-  // A warning is announced, lasts its full time, and only the owner can end it.
+  claim promises.flow_warning_is_fair(old self, self, event, now, result)
   claim every floor in 0..@floors.size {
     promises.floor_warning_is_fair(old self, self, floor, event, now, result)
   }
 
-  claim promises.flow_warning_is_fair(old self, self, event, now, result)
+  claim every sensor: Sensor { promises.canceled_warning_is_over(self, sensor, result) }  // harm
+  claim promises.bare_cancel_buys_full_warning(self, event, now, result)                  // harm
 
-  // A wet floor warns at once, and so does water that has run too long, once any snooze is over.
+  // Rule 3: a wet floor warns at once, and again after a cancel.
+  claim every floor: Size { promises.reading_is_kept(old self, self, floor, event) }
   claim every floor in 0..@floors.size {
     promises.wet_floor_warns(old self, self, floor, event, now)
   }
 
+  claim every floor in 0..@floors.size {
+    promises.wet_floor_is_never_forgotten(old self, self, floor, now)  // harm
+  }
+
+  // Rule 4: water that runs too long warns once any snooze is over, and a trickle never does.
   claim promises.flow_is_timed(old self, self, event, now)
   claim promises.long_flow_warns(old self, self, event, now)
+  claim promises.running_water_is_never_forgotten(old self, self, event)  // harm
+  claim promises.trickle_never_warns(old self, self, event, result)       // harm
 
-  // Each floor's latest reading is remembered through anything, even a shutoff and its reset.
-  claim every floor: Size { promises.reading_is_kept(old self, self, floor, event) }
-
-  // A floor that has warned and was last seen wet is never forgotten, even if no reading comes.
-  claim every floor in 0..@floors.size {
-    if (old @floors)[floor] is not :calm and @wet_floors.has(floor) and @shutoff is none {
-      @floors[floor] is :warning(_) or (@floors[floor] is :excused(until) and now <= until)
-    }
-  }
-
-  // Water that was last seen running is never forgotten, whatever the owner types.
-  claim if old @flow.running_since is not none
-      and not (event is :meter_read(rate, _) and rate <= @policy.trickle) {
-    @flow.running_since is not none or @shutoff is not none
-  }
-
-  // A trickle starts no flow warning, and nor does anything after it but a faster reading.
-  claim if promises.is_trickle_or_less(old self, event) {
-    not result.notices.has(:warning(:meter)) and @flow.running_since is none
-  }
-
-  // A trickle never passes for water that's off.
-  claim if event is :meter_read(rate, _) and rate > 0.0 and @shutoff is some(current) {
-    not current.is_confirmed
-  }
-
-  // Only a fresh reading confirms a shutoff.
-  claim promises.confirming_needs_fresh_reading(old self, self, event, now, result)
-
-  // Nobody is told that the water is off before the valve has accepted a request.
-  claim if result.notices.has(:water_off) { @shutoff is some(current) and current.was_accepted }
-
-  // Nobody is told that the flow has stopped while the meter is silent.
-  claim @meter_is_silent == promises.is_meter_silent(old @meter_is_silent, event)
-  claim if @meter_is_silent {
-    not result.notices.has(:water_off) and not result.notices.has(:no_flow)
-  }
-
-  // The requests go on until the shutoff is confirmed and the valve has accepted one.
-  claim promises.keeps_trying(old self, self, event, now, result)
+  // Rule 5: the water is off only after a fresh reading of 0, and a request that was accepted.
+  claim promises.beginning_is_dated(old self, self, event, now)
+  claim promises.confirmation_follows_meter(old self, self, event)
   claim promises.acceptance_is_of_this_shutoff(old self, self, event)
+  claim promises.trickle_never_confirms(self, event)       // harm
+  claim promises.water_off_needs_acceptance(self, result)  // harm
 
-  // Reminders are counted from when the shutoff began, or began again, and none is repeated.
-  claim promises.reminders_are_counted(old self, self, event, now)
+  // Rule 5: nobody is told that the flow has stopped while the meter is silent.
+  claim @meter_is_silent == promises.is_meter_silent(old @meter_is_silent, event)
+  claim if @meter_is_silent { not promises.says_flow_stopped(result) }  // harm
 
-  // Nobody is sent to the main for nothing, or told of more time than has passed.
-  claim every length: Duration {
-    if result.notices.has(:still_trying(length)) {
-      @shutoff is some(current) and not promises.is_off(self) and length <= now - current.began
-    }
-  }
-
-  // A reset ends a confirmed shutoff, and nothing else ends any.
+  // Rule 5: the requests go on until the water is off, or a confirmed shutoff is reset.
+  claim promises.keeps_trying(old self, self, event, now, result)
   claim promises.reset_ends_shutoff(old self, self, event)
 
-  // The owner is told all that happened, and nothing that didn't.
+  // Rule 9, and what each other rule has the owner told: all that happened, and nothing else.
   claim every notice: Notice {
     promises.notice_is_truthful(old self, self, notice, event, now, result)
   }
 
-  // A cancel that names a warning neither ends another nor buys it any time.
+  // Rule 11: a cancel from the phone ends only the warning that it names.
   claim every sensor: Sensor {
-    if event is :cancel_only(named) and named != sensor and @shutoff is none {
-      promises.warning_end(old self, sensor) is none
-        or promises.warning_end(self, sensor) == promises.warning_end(old self, sensor)
-    }
+    promises.named_cancel_leaves_others(old self, self, sensor, event)
   }
 
-  // After "canceled", that warning is over.
-  claim every sensor: Sensor {
-    if result.notices.has(:canceled(sensor)) {
-      not result.closes_valve and @shutoff is none and promises.warning_end(self, sensor) is none
-    }
-  }
-
-  // After a bare cancel's "canceled", it takes a whole new warning to shut the water off.
-  claim if event is not :cancel_only(_)
-      and result.notices.any(notice => notice is :canceled(_) | :nothing_to_cancel) {
-    not result.closes_valve and @shutoff is none and every later: MonotonicTime {
-      if promises.has_run_out(self, later) { later >= now + @policy.warning }
-    }
-  }
+  // README.md's reminders: STILL TRYING comes every --remind, until the water is off.
+  claim promises.reminders_are_counted(old self, self, event, now)
+  claim every length: Duration { promises.reminder_is_true(self, length, now, result) }  // harm
 
   if event is :meter_read(_, _) { @meter_is_silent = proof_only(false) }
 

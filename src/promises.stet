@@ -2,6 +2,8 @@
 // states' fields and call none of the controller's code, so that one slip can't change both.
 import ./controller { Controller, Event, Notice, Outcome, Sensor }
 
+// ## Warnings and cancels (rules 1, 2 and 11)
+
 pub spec fn has_run_out(state: Controller, now: MonotonicTime) -> Bool {
   (state.flow.warning_ends is some(flow_ends) and flow_ends <= now)
     or any alarm in state.floors { alarm is :warning(ends) and ends <= now }
@@ -21,6 +23,19 @@ pub spec fn ran_out_first(state: Controller, sensor: Sensor, now: MonotonicTime)
     and not any alarm in state.floors { alarm is :warning(ends) and ends < first }
 }
 
+// The valve is told to close when a warning runs out, and never before.
+pub spec fn shutoff_begins_when_due(
+  was: Controller,
+  next: Controller,
+  now: MonotonicTime,
+  outcome: Outcome,
+) -> Bool {
+  if was.shutoff is not none { return true }
+  outcome.closes_valve == has_run_out(was, now)
+    and (next.shutoff is not none) == outcome.closes_valve
+}
+
+// That's announced once, with the sensor whose warning ran out first.
 pub spec fn shutoff_is_announced(was: Controller, now: MonotonicTime, outcome: Outcome) -> Bool {
   if not has_run_out(was, now) {
     return not outcome.notices.any(notice => notice is :shutting_off(_))
@@ -41,6 +56,7 @@ spec fn cancels_floor(event: Event, floor: Int) -> Bool {
 
 spec fn cancels_flow(event: Event) -> Bool { event is :cancel | :cancel_only(some(:meter)) }
 
+// A fair warning is announced, lasts its full time, and only the owner or a shutoff can end it.
 pub spec fn floor_warning_is_fair(
   was: Controller,
   next: Controller,
@@ -85,6 +101,39 @@ pub spec fn flow_warning_is_fair(
     and outcome.notices.has(:warning(:meter))
 }
 
+pub spec fn canceled_warning_is_over(next: Controller, sensor: Sensor, outcome: Outcome) -> Bool {
+  if not outcome.notices.has(:canceled(sensor)) { return true }
+  not outcome.closes_valve and next.shutoff is none and warning_end(next, sensor) is none
+}
+
+// After a bare cancel's "canceled", it takes a whole new warning to shut the water off.
+pub spec fn bare_cancel_buys_full_warning(
+  next: Controller,
+  event: Event,
+  now: MonotonicTime,
+  outcome: Outcome,
+) -> Bool {
+  is_answered = outcome.notices.any(notice => notice is :canceled(_) | :nothing_to_cancel)
+  if event is :cancel_only(_) or not is_answered { return true }
+  not outcome.closes_valve and next.shutoff is none and every later: MonotonicTime {
+    if has_run_out(next, later) { later >= now + next.policy.warning }
+  }
+}
+
+// A cancel that names a warning neither ends another nor buys it any time.
+pub spec fn named_cancel_leaves_others(
+  was: Controller,
+  next: Controller,
+  sensor: Sensor,
+  event: Event,
+) -> Bool {
+  :cancel_only(named) = event else return true
+  if named == sensor or next.shutoff is not none { return true }
+  warning_end(was, sensor) is none or warning_end(next, sensor) == warning_end(was, sensor)
+}
+
+// ## Wet floors (rule 3)
+
 // A snooze has no part in this. The only excuse is a cancel of this floor's own warning, which
 // lasts for a limited time, and not past a dry reading.
 pub spec fn wet_floor_warns(
@@ -114,6 +163,21 @@ pub spec fn reading_is_kept(was: Controller, next: Controller, floor: Size, even
   }
 }
 
+// This is about a floor that has warned and was last seen wet, even if no reading comes.
+pub spec fn wet_floor_is_never_forgotten(
+  was: Controller,
+  next: Controller,
+  floor: Size,
+  now: MonotonicTime,
+) -> Bool {
+  if was.floors[floor] is :calm or not next.wet_floors.has(floor) { return true }
+  next.shutoff is not none
+    or next.floors[floor] is :warning(_)
+    or (next.floors[floor] is :excused(until) and now <= until)
+}
+
+// ## Running water (rule 4)
+
 // Only a shutoff or a reading of a trickle or less stops the clock, and only a cancel of the flow's
 // own warning starts it again from zero.
 pub spec fn flow_is_timed(
@@ -135,11 +199,33 @@ pub spec fn flow_is_timed(
 }
 
 // Goes by this event's reading, and without one, by whether any water was being timed.
-pub spec fn is_trickle_or_less(was: Controller, event: Event) -> Bool {
+spec fn is_trickle_or_less(was: Controller, event: Event) -> Bool {
   match event {
     :meter_read(rate, _) => rate <= was.policy.trickle
     else => was.flow.running_since is none
   }
+}
+
+// A trickle starts no flow warning, and nor does anything after it but a faster reading.
+pub spec fn trickle_never_warns(
+  was: Controller,
+  next: Controller,
+  event: Event,
+  outcome: Outcome,
+) -> Bool {
+  if not is_trickle_or_less(was, event) { return true }
+  not outcome.notices.has(:warning(:meter)) and next.flow.running_since is none
+}
+
+// This holds whatever the owner types.
+pub spec fn running_water_is_never_forgotten(
+  was: Controller,
+  next: Controller,
+  event: Event,
+) -> Bool {
+  if was.flow.running_since is none { return true }
+  if event is :meter_read(rate, _) and rate <= next.policy.trickle { return true }
+  next.flow.running_since is not none or next.shutoff is not none
 }
 
 spec fn is_snoozed(state: Controller, now: MonotonicTime) -> Bool {
@@ -167,8 +253,14 @@ pub spec fn long_flow_warns(
   snooze_is_the_owners and (next.flow.warning_ends is not none or not is_flow_due(next, now))
 }
 
+// ## Turning the water off (rule 5)
+
 pub spec fn is_meter_silent(was_silent: Bool, event: Event) -> Bool {
   event is :meter_silent or (was_silent and event is not :meter_read(_, _))
+}
+
+pub spec fn says_flow_stopped(outcome: Outcome) -> Bool {
+  outcome.notices.has(:water_off) or outcome.notices.has(:no_flow)
 }
 
 spec fn is_confirmed(state: Controller) -> Bool {
@@ -191,29 +283,44 @@ pub spec fn is_no_flow(state: Controller) -> Bool {
   is_confirmed(state) and not was_accepted(state)
 }
 
-pub spec fn confirming_needs_fresh_reading(
+// A shutoff is dated from when it began, or began again. That decides which readings are fresh.
+pub spec fn beginning_is_dated(
   was: Controller,
   next: Controller,
   event: Event,
   now: MonotonicTime,
-  outcome: Outcome,
 ) -> Bool {
-  shutoff = next.shutoff else return not outcome.notices.has(:water_off)
-  began = if was.shutoff is some(earlier) and not flows_again(was, event) {
-    earlier.began
-  } else {
-    now
-  }
+  shutoff = next.shutoff else return true
+  earlier = was.shutoff else return shutoff.began == now
+  shutoff.began == if flows_again(was, event) { now } else { earlier.began }
+}
 
-  should_be_confirmed = match event {
-    :meter_read(rate, asked_at) => rate == 0.0 and (is_confirmed(was) or asked_at > began)
+// A fresh reading of 0 confirms a shutoff. Any flow undoes that, and so does the meter's silence
+// unless the water is off. Nothing else changes it.
+pub spec fn confirmation_follows_meter(was: Controller, next: Controller, event: Event) -> Bool {
+  shutoff = next.shutoff else return true
+  is_confirmed(next) == match event {
+    :meter_read(rate, asked_at) => rate == 0.0 and (is_confirmed(was) or asked_at > shutoff.began)
     :meter_silent => is_off(was)
     else => is_confirmed(was)
   }
+}
 
-  shutoff.began == began
-    and is_confirmed(next) == should_be_confirmed
-    and outcome.notices.has(:water_off) == (is_off(next) and not is_off(was))
+// An acceptance counts just if its request was sent during this shutoff.
+pub spec fn acceptance_is_of_this_shutoff(was: Controller, next: Controller, event: Event) -> Bool {
+  shutoff = next.shutoff else return true
+  is_accepted = event is :valve_accepted(sent_at) and sent_at >= shutoff.began
+  was_accepted(next) == (is_accepted or (was_accepted(was) and not flows_again(was, event)))
+}
+
+// A trickle never passes for water that's off. This follows from confirmation_follows_meter.
+pub spec fn trickle_never_confirms(next: Controller, event: Event) -> Bool {
+  not (event is :meter_read(rate, _) and rate > 0.0 and is_confirmed(next))
+}
+
+// This follows from notice_is_truthful.
+pub spec fn water_off_needs_acceptance(next: Controller, outcome: Outcome) -> Bool {
+  not outcome.notices.has(:water_off) or was_accepted(next)
 }
 
 pub spec fn keeps_trying(
@@ -238,12 +345,12 @@ pub spec fn keeps_trying(
     and shutoff.next_request == (if outcome.closes_valve { now + was.policy.retry } else { due })
 }
 
-// An acceptance counts just if its request was sent during this shutoff.
-pub spec fn acceptance_is_of_this_shutoff(was: Controller, next: Controller, event: Event) -> Bool {
-  shutoff = next.shutoff else return true
-  is_accepted = event is :valve_accepted(sent_at) and sent_at >= shutoff.began
-  was_accepted(next) == (is_accepted or (was_accepted(was) and not flows_again(was, event)))
+// A reset ends a confirmed shutoff, and nothing else ends any.
+pub spec fn reset_ends_shutoff(was: Controller, next: Controller, event: Event) -> Bool {
+  was.shutoff is none or (next.shutoff is none) == (event is :reset and is_confirmed(was))
 }
+
+// ## Reminders
 
 // The length that the latest reminder gave, or 0s if this shutoff has had none.
 spec fn last_reminder(was: Controller, event: Event) -> Duration {
@@ -266,6 +373,7 @@ spec fn due_reminder(
   if is_due { elapsed.round_down(was.policy.remind) } else { none }
 }
 
+// They're counted from when the shutoff began, or began again, and none is repeated.
 pub spec fn reminders_are_counted(
   was: Controller,
   next: Controller,
@@ -276,9 +384,18 @@ pub spec fn reminders_are_counted(
   shutoff.reminded_of == (due_reminder(was, next, event, now) else last_reminder(was, event))
 }
 
-pub spec fn reset_ends_shutoff(was: Controller, next: Controller, event: Event) -> Bool {
-  was.shutoff is none or (next.shutoff is none) == (event is :reset and is_confirmed(was))
+// Nobody is sent to the main for nothing, or told of more time than has passed.
+pub spec fn reminder_is_true(
+  next: Controller,
+  length: Duration,
+  now: MonotonicTime,
+  outcome: Outcome,
+) -> Bool {
+  if not outcome.notices.has(:still_trying(length)) { return true }
+  next.shutoff is some(shutoff) and not is_off(next) and length <= now - shutoff.began
 }
+
+// ## What the owner is told (rules 7 and 9, and a part of each other)
 
 pub spec fn answers_cancel(was: Controller, notice: Notice) -> Bool {
   match notice {

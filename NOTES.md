@@ -27,75 +27,73 @@ None.
 12. A busy hub that's within README.md's limit has every sensor read, and its valve reached.
 
 ## Other rules
-- The floors take their turns in command-line order, the first at once, and the meter comes last. A
-  sensor whose answer outlasts its next turn is asked as soon as that ends, and then keeps its old turns.
+### Warnings, cancels and snoozes
+- A warning doesn't end when the floor dries, or the water stops.
+- A cancel or a snooze that comes just as the countdown runs out is too late.
+- A cancel excuses only the floors whose warnings it ends, and a dry reading after it ends the excuse.
+  A floor that read dry before its cancel stays quiet until it reads wet. A shutoff ends every excuse,
+  so after `reset` only a wet reading warns.
+- Water that's still running after a cancel gets a whole new `--max-flow`, counted from the cancel.
+- If the meter goes silent while water runs, the warning still comes, and comes again after each
+  cancel. Otherwise its silence starts no warning.
+- A snooze withdraws a flow warning that has begun. If the water has run too long when the snooze
+  ends, a whole new countdown starts then. Snoozed time counts as running.
+- A new snooze replaces the one before it, even if it's shorter.
+- Changing the machine's date moves no countdown. Time that the machine spends asleep isn't counted.
+
+### Shutoffs
+- A confirmed shutoff stays in force until `reset`, unless flow or the meter's silence undoes it, as
+  README.md says. When silence undoes `NO FLOW`, only `SILENT` is said, and an acceptance meanwhile
+  counts. The next reading of 0 gives `WATER OFF`, or `NO FLOW` again. One above 0 gives no line.
+- During a shutoff no warnings start, and `cancel` and `snooze` get `Too late`. `resume` still works.
+- A request to the valve that's under way at a `reset` may still close it.
+- If several multiples of `--remind` pass between two looks at the clock, as when it's frozen or
+  `--remind` is under 250 ms, only the latest is said.
+
+### Devices
+- The floors take their turns in command-line order, the first at once, and the meter comes last,
+  evenly spread over `--poll`. A sensor whose answer outlasts its next turn is asked as soon as that
+  ends, and then keeps its old turns.
 - The valve waits for no turn. If its request meets a reading, and one of them gets 503 while the other
   is served, that one is sent once more, and the first 503 is neither printed nor a miss. Finding that out
   takes half a turn at most, and a new request to the valve waits as long for such a reading. Either
   leaves a gap of up to 10 ms after the other's answer.
-- A floor that's still wet after a cancel is excused until it reads dry, or for `--recheck` at most,
-  and then warns again, whether or not its sensor answers. Other sensors aren't excused. "Still wet"
-  goes by its latest reading, even a dry one from before the cancel. A shutoff ends all this, so after
-  `reset` only a wet reading warns.
-- Water that's still running after a cancel gets a whole new `--max-flow`, counted from the cancel.
-- A warning doesn't end when the floor dries, or the water stops or slows to a trickle. Only the
-  owner ends one.
-- A snooze withdraws a flow warning that has begun. If the water has run too long when the snooze
-  ends, a whole new countdown starts then. Snoozed time counts as running.
-- The valve isn't checked before it's needed, since its only request closes it. A wrong address or a
-  dead valve shows only once a shutoff has begun.
-- A shutoff is confirmed by a reading of 0 that was asked for after it began, and two things undo that.
-  - Any flow before `reset`, even a trickle, begins it again with no new warning, and the reading and
-    the valve's acceptance are needed anew.
-  - A meter that goes silent undoes `NO FLOW`, but not `WATER OFF`. Only `SILENT` is said, requests and
-    reminders keep their times, and an acceptance meanwhile counts. The next reading of 0 gives
-    `WATER OFF`, or `NO FLOW` again. One above 0 gives no line.
-- After `NO FLOW`, `status` and a stop say that the valve may still be open. A `reset` then says to
-  check the valve by hand. It ends the requests, though one that's under way may still close the valve.
-- Nothing is saved, so after a restart a leak has to be noticed again, and gets a new warning.
-- Each sensor has a countdown of its own, and the first to run out starts the shutoff.
-- A cancel or a snooze that comes just as the countdown runs out is too late.
-- During a shutoff no warnings start, and `cancel` and `snooze` are refused. `reset` is refused
-  until the shutoff is confirmed. `Too late` has the same words whatever the shutoff's state.
-- `WET` is for a wet reading during a shutoff whose previous reading was dry, or that had none. That
-  one may be from before the shutoff, and a miss is no reading. It starts no countdown.
+- A late, failed or garbled answer is a miss. One that isn't whole within `--timeout` "took too long",
+  however much of it came.
+
+### Input and output
 - During a shutoff, `status` lists each floor whose latest reading is wet, in command-line order,
-  straight after its first part.
-- A new snooze replaces the one before it, even if it's shorter.
-- Running water is timed from the first reading above `--trickle`, until one that isn't, and only
-  meanwhile does `status` say `water running for`. So if the meter goes silent while water runs, the
-  warning still comes, and comes again after each cancel. Otherwise its silence starts no warning.
-- A sensor is silent after three missed readings in a row. A late, failed or garbled answer is a miss.
-  One that isn't whole within `--timeout` "took too long", however much of it came.
-- Changing the machine's date moves no countdown. Time that the machine spends asleep isn't counted.
+  straight after its first part. It says `water running for` only while water is being timed.
 - A line of input over 4,096 bytes, counting its line end, is no command, and gets the help.
 - Ctrl-D keeps what's been typed of a line, and only Enter ends it. The first one after some text
   gets no answer. The commands end, with one line, when a pipe or a file does, or the terminal goes.
 - At Ctrl-Z the terminal throws away what hasn't been read: a half-typed line, or one that was
   entered in the last 50 ms. It can be typed again.
-- Once a stop has begun, Ctrl-Z is ignored with no line, since "still watching" would be untrue.
-- A stop doesn't wait for commands that are still unread.
+- A reader of the output that falls 1,000 lines behind loses the oldest, and is told how many. After
+  a stop, the last lines wait 2 s for it, however much it takes, so its text can end mid-line.
+
+### Stopping
+- A stop doesn't wait for commands that are still unread, and one from the phone then gets 503 or no
+  answer. Ctrl-Z is then ignored with no line, since "still watching" would be untrue.
 - A stop lets a request to the valve finish, which can take `--timeout`, and a second Ctrl-C doesn't
   hurry it. The last line comes after that, but is about the moment of the stop. So it can say that
   the valve may still be open just after the valve is said to have accepted.
-- A reader of the output that falls 1,000 lines behind loses the oldest, and is told how many. After
-  a stop, the last lines wait 2 s for it, however much it takes, so its text can end mid-line.
-- Reminders go on after `NO FLOW`. If several multiples of `--remind` pass between two looks at the
-  clock, as when it's frozen or `--remind` is under 250 ms, only the latest is said.
+- The last line cuts short one wait for an alert's `--retry`, so that the last `--timeout` isn't spent
+  waiting. After that line, nothing is said about whether alerts get through or are refused.
+
+### The phone
 - An alert's `--retry` is counted from its failure. Failures in a row are counted across alerts, and
-  the alert that's being sent is among the undelivered, so it can be dropped and still arrive.
-- A refused alert isn't among the undelivered, and neither adds to nor ends the failures in a row.
-- The last line cuts short one wait for `--retry`, so that the last `--timeout` isn't spent waiting.
-  After that line, nothing is said about whether alerts get through or are refused.
-- `cancel ID` can be typed whenever there's `--notify`. Without it there are no ids, so it gets the
-  help. An id that's not a running warning's cancels nothing, even if that sensor has warned again.
+  a refused alert neither adds to them nor ends them.
+- The alert that's being sent is among the undelivered, so it can be dropped and still arrive. A
+  refused one isn't among them.
+- Without `--notify` there are no ids, so `cancel ID` gets the help. An id that's not a running
+  warning's cancels nothing, even if that sensor has warned again.
 - A `WARNING`, a `SHUTTING OFF` or a reminder is never part of the phone's answer, even the warning
   that a `resume` lets begin. It comes as an alert.
 - A phone's command may have blanks and a line end around it. An empty body, or two lines, gets 400.
-- A bare `cancel` from the phone changes and prints nothing, and its 400 says to send `cancel ID`.
-  Any other 400 has the help.
+  A call that gets 400, even a bare `cancel`, changes and prints nothing.
 - What can't be read as HTTP gets 401, and so does a web page's request from another site with a
-  cookie, even with the secret. Once a stop has begun, a command gets 503 or no answer.
+  cookie, even with the secret.
 - At most 100 callers are connected at once, so that the devices always have sockets. Beyond that, an
   idle or slow one is closed to make room.
 - A secret is unusable if it isn't UTF-8, has a control character in it, or its line is over 16 KiB.
